@@ -1,0 +1,17 @@
+// Solids for the other tests to try.
+import ./solid { Solid }
+
+pub type SmallLength = Int where 1 <= it <= 7
+pub type FewSides = Int where 3 <= it <= 12
+
+// A solid that's small enough to generate many of. Every one of them fits on any paper.
+pub type Sample =
+  | box(SmallLength, SmallLength, SmallLength)
+  | prism(FewSides, SmallLength, SmallLength)
+
+pub fn Sample.solid(self) -> Solid {
+  match self {
+    :box(width, depth, height) => :box(width, depth, height)
+    :prism(sides, width, height) => :prism(sides, width, height)
+  }
+}

@@ -38,3 +38,52 @@ pub fn center(polygon: [Point]) -> Point {
 }
 
 pub fn area(polygon: [Point]) -> F64 { sides(polygon).sum(each => each.from.cross(each.to)) / 2.0 }
+
+// Polygons that only touch don't overlap.
+pub fn overlap(one: [Point], other: [Point]) -> Bool {
+  not has_separating_side(one, other) and not has_separating_side(other, one)
+}
+
+fn has_separating_side(polygon: [Point], other: [Point]) -> Bool {
+  sides(polygon).any(each => other.all(corner => each.inset(corner) < tolerance))
+}
+
+// An upright rectangle.
+pub data Bounds { low: Point, high: Point }
+
+pub fn Bounds.around(points: [Point]) -> Bounds {
+  var low = points[0], high = points[0]
+  for point in points {
+    low = low.min(point)
+    high = high.max(point)
+  }
+
+  Bounds { low, high }
+}
+
+pub fn Bounds.extent(self) -> Point { @high - @low }
+pub fn Bounds.center(self) -> Point { (@low + @high) / 2 }
+
+pub fn Bounds.contains(self, point: Point) -> Bool {
+  @low.x - tolerance <= point.x <= @high.x + tolerance
+    and @low.y - tolerance <= point.y <= @high.y + tolerance
+}
+
+// Turns, scales and moves a shape. It can't mirror one.
+pub data Placement { origin: Point = vec2(0.0, 0.0), x_axis: Point = vec2(1.0, 0.0) }
+
+pub fn Placement.apply(self, point: Point) -> Point {
+  @origin + @x_axis * point.x + @x_axis.perpendicular() * point.y
+}
+
+pub fn Placement.then(self, next: Placement) -> Placement {
+  Placement { origin: next.apply(@origin), x_axis: next.apply(@x_axis) - next.origin }
+}
+
+// Returns the placement that lays a segment on another of the same length.
+pub fn Placement.aligning(segment: Segment, target: Segment) -> Placement {
+  from = segment.direction()
+  to = target.direction()
+  x_axis = vec2(from.dot(to), from.cross(to))
+  Placement { origin: target.from - segment.from.rotate(x_axis), x_axis }
+}

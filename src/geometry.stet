@@ -64,6 +64,10 @@ pub fn Bounds.around(points: [Point]) -> Bounds {
 pub fn Bounds.extent(self) -> Point { @high - @low }
 pub fn Bounds.center(self) -> Point { (@low + @high) / 2 }
 
+pub fn Bounds.shrunk(self, border: F64) -> Bounds {
+  Bounds { low: @low + vec2(border, border), high: @high - vec2(border, border) }
+}
+
 pub fn Bounds.contains(self, point: Point) -> Bool {
   @low.x - tolerance <= point.x <= @high.x + tolerance
     and @low.y - tolerance <= point.y <= @high.y + tolerance

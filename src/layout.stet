@@ -1,0 +1,62 @@
+// Chooses the net that makes the largest solid from one page. Lengths are in millimeters, from the
+// page's top left corner.
+import vectors { vec2 }
+import ./geometry { Bounds }
+import ./net { Net }
+import ./solid { Solid }
+import ./tabs { Tab }
+
+pub table Paper | width: F64 | height: F64 | tab_depth: F64 {
+  a4            | 210.0      | 297.0       | 8.0
+  a3            | 297.0      | 420.0       | 10.0
+  a2            | 420.0      | 594.0       | 12.0
+  a1            | 594.0      | 841.0       | 16.0
+  a0            | 841.0      | 1189.0      | 20.0
+  letter        | 215.9      | 279.4       | 8.0
+  tabloid       | 279.4      | 431.8       | 10.0
+}
+
+// Printers can't reach the edge of the paper.
+pub const margin = 7.0
+const heading_height = 16.0
+
+// Below this, the walls would print too close together to follow.
+const min_cell_size = 2.0
+
+// Returns the part of the page that's inside the margins and below the heading.
+pub fn Paper.drawing_area(self) -> Bounds {
+  Bounds {
+    low: vec2(margin, margin + heading_height),
+    high: vec2(@width - margin, @height - margin),
+  }
+}
+
+pub type Layout { pub readonly paper: Paper, pub readonly net: Net, pub readonly tabs: List<Tab> }
+
+pub table Misfit | message: LogLine {
+  tiny_cells     | "the cells would be under 2 mm wide, so choose fewer cells or larger paper"
+  thin_tabs      | "the glue tabs would be under 1 mm deep, so choose a simpler solid or larger paper"
+}
+
+pub fn arrange(solid: Solid, paper: Paper) -> Layout {
+  frame = paper.drawing_area().shrunk(paper.tab_depth)
+
+  // This refuses a huge solid before any time or memory goes into it.
+  if solid.surface_area() * min_cell_size * min_cell_size > frame.extent().x * frame.extent().y {
+    fail Misfit.tiny_cells
+  }
+
+  // Sizes are compared in hundredths, so that rounding errors don't choose between equal nets.
+  nets = net.unfoldings(solid)
+    .flat_map(each => [each.fitted(frame), each.quarter_turned().fitted(frame)])
+    .filter(each => each.cell_size() >= min_cell_size)
+    .sorted_by(each => -(each.cell_size() * 100.0).round())
+  if nets.is_empty() { fail Misfit.tiny_cells }
+
+  for each in nets {
+    placed = tabs.place(each, each.seams(), paper.tab_depth) catch tabs.NoRoom(_) { continue }
+    return Layout { paper, net: each, tabs: placed }
+  }
+
+  fail Misfit.thin_tabs
+}

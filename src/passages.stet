@@ -29,6 +29,8 @@ pub fn Passages.dig(edit self, from: Int, to: Int) {
   @links[to] = Link { parent: from, steps: @link(from).steps + 1 }
 }
 
+pub fn Passages.steps_to(self, cell: Int) -> Int { @link(cell).steps }
+
 fn Passages.link(self, cell: Int) -> Link {
   @links.get(cell) else panic("the cell hasn't been reached")
 }

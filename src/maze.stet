@@ -1,0 +1,137 @@
+// Carves the maze: first the route, one face at a time, and then dead ends in all that's left.
+import random { Rng }
+import ./passages { Passages }
+import ./surface { Cell }
+
+pub type Maze {
+  pub readonly cells: List<Cell>,
+  pub readonly passages: Passages,
+  pub readonly finish: Int,
+  pub readonly route: List<Int>,
+}
+  claim passages.is_route(@passages, @route, @finish)
+
+// Nobody can find a shortcut, or any answer but the one on the key.
+pub proof fn has_no_other_route(maze: Maze, attempt: [Int]) {
+  require passages.is_route(maze.passages, attempt, maze.finish)
+  claim attempt == maze.route
+
+  passages.only_one_route(maze.passages, attempt, maze.route, maze.finish)
+}
+
+// The route aims to take this share of the cells. With much more, the dead ends get too short.
+const route_percent = 36
+
+// How many times a face is explored in search of a leg of the right length.
+const explorations = 4
+
+// `tour` has the faces in the order that the route should reach them, each next to the one before.
+pub fn carve(take cells: List<Cell>, tour: [Int], edit rng: Rng) -> Maze {
+  start = rng.choice(roomy_cells(cells, tour[0])) else panic("a face has no cells")
+  var passages = Passages(start), head = start
+  for at, face in tour {
+    next_face = tour.get(at + 1)
+    goals = if next_face is some(next) {
+      border(cells, next, face)
+    } else {
+      roomy_cells(cells, face)
+    }
+
+    length = cells.count(cell => cell.face == face) * route_percent / 100
+    leg = Leg { from: head, faces: Set.of(tour[..at + 1]), goals: Set.of(goals), length }
+    for cell in leg.find(cells, passages, edit rng)[1..] {
+      passages.dig(head, cell)
+      head = cell
+    }
+  }
+
+  spread(edit passages, cells, passages.route_to(head), edit rng, (_, _) => true)
+  route = passages.route_to(head)
+  if not visits_every_face(cells, route) { panic("the route misses a face") }
+  Maze { cells, passages, finish: head, route }
+}
+
+fn visits_every_face(cells: [Cell], route: [Int]) -> Bool {
+  visited = Set.of(route.map(id => cells[id].face))
+  cells.all(cell => visited.has(cell.face))
+}
+
+// Returns the cells of a face that have the most room for the picture at the start or the finish.
+fn roomy_cells(cells: [Cell], face: Int) -> List<Int> {
+  var most = 0.0
+  for cell in cells {
+    if cell.face == face { most = max(most, cell.room()) }
+  }
+
+  ids_where(cells, cell => cell.face == face and cell.room() >= 0.8 * most)
+}
+
+// Returns the cells of a face that touch another face.
+fn border(cells: [Cell], face: Int, other: Int) -> List<Int> {
+  ids_where(cells, cell => cell.face == face and cell.neighbors.any(id => cells[id].face == other))
+}
+
+fn ids_where(cells: [Cell], matches: fn(Cell) -> Bool) -> List<Int> {
+  var ids = List<Int>()
+  for id, cell in cells {
+    if matches(cell) { ids.push(id) }
+  }
+
+  ids
+}
+
+// A stretch of the route that's yet to be found. It begins on a face that the route has only just
+// reached, so nothing can block its way to a goal. It may wander back over earlier faces.
+data Leg {
+  from: Int,
+  faces: Set<Int>,  // where it may go before its last step
+  goals: Set<Int>,
+  length: Int,  // the number of steps to aim for
+}
+
+// Returns the leg's cells, including both ends. None after the first is in `taken`.
+fn Leg.find(self, cells: [Cell], taken: Passages, edit rng: Rng) -> List<Int> {
+  var paths = List<List<Int>>()
+  for _ in 0..explorations {
+    var trial = Passages(@from)
+    spread(edit trial, cells, [@from], edit rng, (from, to) => {
+      @faces.has(cells[from].face) and not taken.reaches(to)
+    })
+
+    goal = @goals.keys().min_by(goal => (trial.steps_to(goal) - @length).abs())
+      else panic("a leg has no goal")
+    paths.push(trial.route_to(goal))
+  }
+
+  paths.min_by(path => (path.size - 1 - @length).abs()) else panic("a face wasn't explored")
+}
+
+// The chance that a corridor goes on after each cell, if it can. Long corridors make dead ends that
+// can't be told from the route at a glance.
+const persistence = 0.95
+
+// Digs winding corridors that branch from `sources` and from each other, until no more can be dug.
+fn spread(
+  edit passages: Passages,
+  cells: [Cell],
+  take sources: List<Int>,
+  edit rng: Rng,
+  may_dig: fn(Int, Int) -> Bool,
+) {
+  while not sources.is_empty() {
+    var at = rng.below(sources.size)
+    loop {
+      from = sources[at]
+      choices = cells[from].neighbors.filter(to => not passages.reaches(to) and may_dig(from, to))
+      to = rng.choice(choices) else {
+        _ = sources.swap_remove(at)
+        break
+      }
+
+      passages.dig(from, to)
+      at = sources.size
+      sources.push(to)
+      if not rng.chance(persistence) { break }
+    }
+  }
+}

@@ -2,6 +2,7 @@
 //
 // A solid with n sides has the faces 0..n around it, then its top, and then its bottom. Each face
 // is seen from outside, so two edges that meet run in opposite directions.
+import cli
 import math { pi, tau }
 import vectors { vec2 }
 import ./geometry { Point }
@@ -10,8 +11,10 @@ pub type Length = Int where it >= 1, "must be at least 1"
 pub type SideCount = Int where it >= 3, "must be at least 3"
 
 pub type Solid =
-  | box(width: Length, depth: Length, height: Length)
-  | prism(sides: SideCount, width: Length, height: Length)
+  | box(width: Length, depth: Length, height: Length)       // a box, measured in cells
+  | prism(sides: SideCount, width: Length, height: Length)  // a prism with equal sides, in cells
+
+pub Solid is cli.Cli
 
 // One face's edge, from its corner `index` to the next.
 pub data Edge { face: Int, index: Int }

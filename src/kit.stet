@@ -1,0 +1,41 @@
+// Makes everything that's printed for one maze.
+import random
+import ./layout { Paper }
+import ./maze
+import ./sheet
+import ./solid { Solid }
+import ./surface
+import ./tour
+
+// The same recipe always gives the same maze.
+pub data Recipe { solid: Solid, paper: Paper, seed: u64 }
+
+// The contents of the SVG files.
+pub data Kit { sheet: Text, cell_size: F64, route_cells: Int }
+
+pub fn make(recipe: Recipe) -> Kit {
+  page = layout.arrange(recipe.solid, recipe.paper)
+  var rng = random.new(recipe.seed)
+  faces = tour.plan(page.net, edit rng)
+  carved = maze.carve(surface.cover(recipe.solid), faces, edit rng)
+  Kit {
+    sheet: sheet.draw(carved, page, recipe.title()),
+    cell_size: page.net.cell_size(),
+    route_cells: carved.route.size,
+  }
+}
+
+fn Recipe.title(self) -> Text { "{solid_words(@solid)}, {@paper.name}, seed {@seed}" }
+
+// This has the whole recipe, so that one maze's files never replace or pair up with another's.
+pub fn Recipe.file_stem(self) -> Text {
+  "{solid_words(@solid).replace(" ", "-")}-{@paper.name}-seed{@seed}"
+}
+
+// Returns the solid as it's written on the command line.
+fn solid_words(solid: Solid) -> Text {
+  match solid {
+    :box(width, depth, height) => "box {width} {depth} {height}"
+    :prism(sides, width, height) => "prism {sides} {width} {height}"
+  }
+}

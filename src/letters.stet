@@ -1,0 +1,66 @@
+// Finds room on the key for the letters that match up the two sides of a seam. Lengths are in
+// millimeters.
+import math { tau }
+import ./geometry { Bounds, Point, Segment }
+
+// Each letter is printed on a disk.
+pub const radius = 2.8
+
+// An open wall on a seam, where the route leaves the net and where it comes back.
+pub data Crossing { exit: Segment, entrance: Segment }
+
+// `crossing` counts along the route from 0, and `door` is the point that the label is for.
+pub data Label { crossing: Int, door: Point, center: Point }
+
+// Returns A to Z, and then AA, AB and so on.
+pub fn name(crossing: Int) -> Text {
+  last = "{Char(u8(Int('A') + crossing % 26))}"
+  if crossing < 26 { last } else { name(crossing / 26 - 1) + last }
+}
+
+// Returns two labels for each crossing. They're inside `area`, off the faces and off each other.
+pub fn place(crossings: [Crossing], faces: [List<Point>], area: Bounds) -> List<Label> {
+  var space = Space { centers: area.shrunk(radius), faces: faces.map(face => geometry.sides(face)) }
+  for crossing, doors in crossings {
+    for door in [doors.exit, doors.entrance] {
+      center = space.nearest_spot(door)
+      space.labels.push(Label { crossing, door: door.middle(), center })
+    }
+  }
+
+  space.labels
+}
+
+type Space { centers: Bounds, faces: List<List<Segment>>, labels: List<Label> = [] }
+
+// The least distance from a disk to a face or another disk.
+const gap = 0.8
+
+// The distance between the spots that are tried.
+const stride = 1.0
+
+fn Space.is_free(self, center: Point) -> Bool {
+  @centers.contains(center)
+    and @faces.all(sides => sides.any(side => side.inset(center) < -(radius + gap)))
+    and @labels.all(label => (label.center - center).length() > 2.0 * radius + gap)
+}
+
+// Searches widening half circles outside the door, each from straight ahead out to both sides.
+fn Space.nearest_spot(self, door: Segment) -> Point {
+  var distance = radius + gap + stride
+  while distance < @centers.extent().length() {
+    var angle = 0.0
+    while angle < tau / 4.0 {
+      for turn in [angle, -angle] {
+        center = door.middle() + door.outward().rotate(geometry.heading(turn)) * distance
+        if @is_free(center) { return center }
+      }
+
+      angle += stride / distance
+    }
+
+    distance += stride
+  }
+
+  panic("the key has no tabs, so there's room for a label all around the net")
+}

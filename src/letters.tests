@@ -1,0 +1,21 @@
+import vectors { vec2 }
+
+expect [0, 25, 26, 27, 701, 702].map(crossing => name(crossing))
+  == ["A", "Z", "AA", "AB", "ZZ", "AAA"]
+
+fn door_at(x: F64) -> Segment {
+  Segment { from: vec2(x - 1.0, 50.0), to: vec2(x + 1.0, 50.0) }
+}
+
+test "crowded labels step aside, and stay off the face" {
+  face: List<Point> = [vec2(10.0, 50.0), vec2(90.0, 50.0), vec2(90.0, 90.0), vec2(10.0, 90.0)]
+  crossings = [40.0, 44.0, 48.0].map(x => Crossing { exit: door_at(x), entrance: door_at(x + 2.0) })
+  labels = place(crossings, [face], Bounds { low: vec2(0.0, 42.0), high: vec2(100.0, 100.0) })
+
+  expect labels.map(label => label.crossing) == [0, 0, 1, 1, 2, 2]
+  expect labels[0].center.x == 40.0
+  for at, label in labels {
+    expect 42.0 + radius <= label.center.y <= 50.0 - radius
+    expect labels[..at].all(other => (other.center - label.center).length() > 2.0 * radius)
+  }
+}

@@ -1,5 +1,6 @@
 // Makes everything that's printed for one maze.
 import random
+import ./key
 import ./layout { Paper }
 import ./maze
 import ./sheet
@@ -10,8 +11,8 @@ import ./tour
 // The same recipe always gives the same maze.
 pub data Recipe { solid: Solid, paper: Paper, seed: u64 }
 
-// The contents of the SVG files.
-pub data Kit { sheet: Text, cell_size: F64, route_cells: Int }
+// The two SVG files, and what the command says about them.
+pub data Kit { sheet: Text, key: Text, cell_size: F64, route_cells: Int }
 
 pub fn make(recipe: Recipe) -> Kit {
   page = layout.arrange(recipe.solid, recipe.paper)
@@ -20,6 +21,7 @@ pub fn make(recipe: Recipe) -> Kit {
   carved = maze.carve(surface.cover(recipe.solid), faces, edit rng)
   Kit {
     sheet: sheet.draw(carved, page, recipe.title()),
+    key: key.draw(carved, page, recipe.title()),
     cell_size: page.net.cell_size(),
     route_cells: carved.route.size,
   }

@@ -5,7 +5,7 @@ import ./kit { Recipe }
 import ./layout { Paper }
 import ./solid { Solid }
 
-// Makes a maze that wraps around a folded paper solid, and saves its cutting sheet as SVG.
+// Makes a maze that wraps around a folded paper solid, and saves its cutting sheet and key as SVG.
 data Options {
   solid: Solid,
   paper: Paper = :a4,  // the solid is made as large as this paper allows
@@ -24,6 +24,7 @@ fn run(recipe: Recipe, folder: Path) {
   made = kit.make(recipe)
   io.make_folders(folder)
   save(folder, "{recipe.file_stem()}-sheet.svg", made.sheet)
+  save(folder, "{recipe.file_stem()}-key.svg", made.key)
   Console.print(
     "The cells are {made.cell_size.to_fixed(1)} mm wide, and the route takes {made.route_cells} of them."
   )

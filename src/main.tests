@@ -7,11 +7,12 @@ fn with_tool(scene: fn()) {
 
 fn saved(path: Str) -> Text { read_file(path) else panic("the file wasn't saved") }
 
-test "saves a sheet at the paper's size, in a new folder" with scenarios {
+test "saves a sheet and a key at the paper's size, in a new folder" with scenarios {
   with_tool(() => {
     expect run_command("box 1 1 1 --seed 7 --paper a3 --out class/monday") == CommandResult {
       stdout: """
         Saved class/monday/box-1-1-1-a3-seed7-sheet.svg
+        Saved class/monday/box-1-1-1-a3-seed7-key.svg
         The cells are 87.7 mm wide, and the route takes 6 of them.
 
         """,
@@ -19,6 +20,7 @@ test "saves a sheet at the paper's size, in a new folder" with scenarios {
 
     expect saved("class/monday/box-1-1-1-a3-seed7-sheet.svg")
       .contains("width='297mm' height='420mm'")
+    expect saved("class/monday/box-1-1-1-a3-seed7-key.svg").contains("Key: box 1 1 1, a3, seed 7")
   })
 }
 

@@ -1,0 +1,107 @@
+// Reads a finished page back from its SVG, and folds it up in three dimensions. This knows only
+// what's printed, and calls none of the program's code.
+import math { tau }
+import vectors { Vec2, Vec3, vec2, vec3 }
+
+pub type Flat = Vec2<F64>
+pub type Spot = Vec3<F64>
+
+// Coordinates are printed to a hundredth of a millimeter, and each fold magnifies their rounding.
+const flat_slack = 0.03
+const folded_slack = 0.3
+
+pub fn touches(one: Flat, other: Flat) -> Bool { (one - other).length() < flat_slack }
+pub fn meets(one: Spot, other: Spot) -> Bool { (one - other).length() < folded_slack }
+
+// Returns each piece of the text that lies between these two marks.
+pub fn between(text: Str, open: Str, close: Str) -> List<Text> {
+  var pieces = List<Text>()
+  for piece in text.split_text(open).list()[1..] { pieces.push(piece.cut_text(close).0) }
+  pieces
+}
+
+pub fn group(page: Str, id: Str) -> Text { between(page, "<g id='{id}'", "</g>")[0] }
+
+pub fn number(text: Str) -> F64 { text.to_float() else panic("that isn't a number") }
+
+pub fn points(text: Str) -> List<Flat> {
+  text.replace("M", "").replace("L", "").replace("Q", "").words().map(pair => {
+    (x, some(y)) = pair.cut(',') else panic("that isn't a point")
+    vec2(number(x), number(y))
+  })
+}
+
+pub fn polygons(page: Str, id: Str) -> List<List<Flat>> {
+  between(group(page, id), "points='", "'").map(text => points(text))
+}
+
+// Returns the points of each unbroken stroke in a path.
+pub fn strokes(page: Str, id: Str) -> List<List<Flat>> {
+  between(page, "<path id='{id}' d='M", "'")[0].split('M').map(text => points(text))
+}
+
+pub fn picture_position(page: Str, id: Str) -> Flat {
+  points(between(group(page, id), "matrix(", ")")[0])[2]
+}
+
+pub fn sides(polygon: [Flat]) -> List<(Flat, Flat)> {
+  List.filled_by(polygon.size, at => (polygon[at], polygon[(at + 1) % polygon.size]))
+}
+
+// Returns how far inside a convex polygon a point is.
+pub fn depth_in(polygon: [Flat], point: Flat) -> F64 {
+  var depth = F64.infinity()
+  for (from, to) in sides(polygon) {
+    depth = min(depth, (to - from).cross(point - from) / (to - from).length())
+  }
+
+  depth
+}
+
+// A turn around a line of the flat page.
+data Crease { from: Flat, to: Flat, angle: F64 }
+
+// This is Rodrigues' formula.
+fn Crease.turn(self, spot: Spot) -> Spot {
+  origin = Vec3.of(@from, 0.0)
+  axis = Vec3.of(@to - @from, 0.0).normalize_or_zero()
+  arm = spot - origin
+  cos = @angle.cos()
+  origin + arm * cos + axis.cross(arm) * @angle.sin() + axis * (axis.dot(arm) * (1.0 - cos))
+}
+
+// `creases` has the folds between each face and the first, nearest first.
+pub type Model { pub readonly faces: List<List<Flat>>, creases: Map<Int, List<Crease>> }
+
+// Folds the page wherever two faces lie edge to edge.
+pub fn fold(page: Str) -> Model {
+  faces = polygons(page, "faces")
+  var creases = Map<Int, List<Crease>>(), waiting: List<(Int, List<Crease>)> = [(0, [])]
+  while waiting.pop() is some((face, earlier)) {
+    creases[face] = earlier
+    for (from, to) in sides(faces[face]) {
+      next = faces.find_where(
+        other => sides(other).any(((a, b)) => touches(a, to) and touches(b, from))
+      ) else continue
+      are_sides = faces[face].size == 4 and faces[next].size == 4
+      angle = tau / (if are_sides { F64(faces.size - 2) } else { 4.0 })
+      if not creases.has(next) { waiting.push((next, [Crease { from, to, angle }] + earlier)) }
+    }
+  }
+
+  Model { faces, creases }
+}
+
+pub fn Model.faces_at(self, point: Flat) -> List<Int> {
+  List
+    .filled_by(@faces.size, face => face)
+    .filter(face => depth_in(@faces[face], point) > -flat_slack)
+}
+
+// Returns where a point of the page ends up on the solid.
+pub fn Model.lift(self, point: Flat) -> Spot {
+  creases = @creases.get(@faces_at(point)[0]) else panic("the net isn't in one piece")
+  var spot = vec3(point.x, point.y, 0.0)
+  for crease in creases { spot = crease.turn(spot) }
+  spot
+}

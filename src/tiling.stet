@@ -11,12 +11,17 @@ pub data Tiling {
   rims: List<List<Int>>,   // the posts along each of the face's edges, including both ends
 }
 
+// With more corners than this, kites are long and thin, and make a dull maze.
+const max_kites = 6
+
 pub fn tile(solid: Solid, face: Int) -> Tiling {
   width = solid.length(Edge { face, index: 0 })
   if solid.edge_count(face) == 4 {
     tile_rectangle(width, solid.length(Edge { face, index: 1 }))
-  } else {
+  } else if solid.edge_count(face) <= max_kites {
     Kites { outline: solid.outline(face), width }.tile()
+  } else {
+    tile_rings(solid.outline(face), width)
   }
 }
 
@@ -40,6 +45,46 @@ fn tile_rectangle(width: Int, height: Int) -> Tiling {
       List.filled_by(height + 1, y => (height - y) * row),
     ],
   }
+}
+
+// A polygon or a ring is left as one cell if its edges are nearer its center than this.
+const max_hub_radius = 1.7
+
+// A ring has half as many cells as the one outside it, if they'd otherwise be narrower than this.
+const min_ring_cell_width = 0.65
+
+// Covers a regular polygon with rings that are one cell deep, around a cell in the center.
+fn tile_rings(outline: [Point], width: Int) -> Tiling {
+  center = geometry.center(outline)
+  var posts = geometry.sides(outline)
+    .flat_map(edge => List.filled_by(width, along => edge.from + edge.direction() * F64(along)))
+  perimeter = posts.size
+  rims = List.filled_by(outline.size, edge => {
+    List.filled_by(width + 1, along => (edge * width + along) % perimeter)
+  })
+
+  full_radius = geometry.side(outline, 0).inset(center)
+  var cells = List<List<Int>>(), outer = List.filled_by(perimeter, post => post)
+  var radius = full_radius
+  while radius >= max_hub_radius {
+    inner_perimeter = F64(perimeter) * (radius - 1.0) / full_radius
+    is_crowded = inner_perimeter / F64(outer.size) < min_ring_cell_width
+    count = if is_crowded { outer.size / 2 } else { outer.size }
+    inner = List.filled_by(count, at => posts.size + at)
+    for at in 0..count {
+      first = at * outer.size / count
+      last = (at + 1) * outer.size / count
+      posts.push(posts[outer[first]].mix(center, 1.0 / radius))
+      outer_posts = List.filled_by(last - first + 1, step => outer[(first + step) % outer.size])
+      cells.push(outer_posts + [inner[(at + 1) % count], inner[at]])
+    }
+
+    outer = inner
+    radius -= 1.0
+  }
+
+  cells.push(outer)
+  Tiling { posts, cells, rims }
 }
 
 // A regular polygon, cut from its center to the middle of each edge. That leaves a kite at each

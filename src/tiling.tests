@@ -4,6 +4,7 @@ expect tile(:box(2, 3, 5), 1).cells.size == 15
 expect tile(:prism(6, 4, 1), 6).cells.size == 6 * 4
 expect tile(:prism(6, 5, 1), 6).cells.size == 6 * 4 + 6 * 2 + 1
 expect tile(:prism(3, 1, 1), 3).cells.size == 1
+expect tile(:prism(12, 2, 1), 12).cells.size == 24 + 12 + 6 + 1
 
 test "convex cells cover each face" (sample: Sample) {
   solid = sample.solid()

@@ -22,8 +22,8 @@ pub proof fn has_no_other_route(maze: Maze, attempt: [Int]) {
 // The route aims to take this share of the cells. With much more, the dead ends get too short.
 const route_percent = 36
 
-// How many times a face is explored in search of a leg of the right length.
-const explorations = 4
+// How many times a face is explored in search of a good leg.
+const explorations = 8
 
 // `tour` has the faces in the order that the route should reach them, each next to the one before.
 pub fn carve(take cells: List<Cell>, tour: [Int], edit rng: Rng) -> Maze {
@@ -103,7 +103,14 @@ fn Leg.find(self, cells: [Cell], taken: Passages, edit rng: Rng) -> List<Int> {
     paths.push(trial.route_to(goal))
   }
 
-  paths.min_by(path => (path.size - 1 - @length).abs()) else panic("a face wasn't explored")
+  paths.min_by(path => @penalty(cells, path)) else panic("a face wasn't explored")
+}
+
+// A good path has about the right length, and spends most of it on its own face. One that wanders
+// off at once would only clip that face's corner.
+fn Leg.penalty(self, cells: [Cell], path: [Int]) -> Int {
+  on_own_face = path.count(id => cells[id].face == cells[@from].face)
+  (path.size - 1 - @length).abs() + 2 * max(@length * 2 / 3 - on_own_face, 0)
 }
 
 // The chance that a corridor goes on after each cell, if it can. Long corridors make dead ends that

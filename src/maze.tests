@@ -40,6 +40,13 @@ test "the route is long, and leaves room for many wrong turns" {
   expect maze.route.count(cell => maze.exits(cell).size > 2) >= 8
 }
 
+test "the route does more than clip each face" {
+  maze = carved(:box(6, 6, 6), each(0..20))
+  for face in 0..6 {
+    expect maze.route.count(id => maze.cells[id].face == face) >= 5
+  }
+}
+
 test "a route that skips a face is noticed" {
   cells = surface.cover(:box(1, 1, 1))
   expect visits_every_face(cells, [4, 0, 1, 2, 3, 5])

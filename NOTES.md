@@ -15,3 +15,15 @@
 5. No tab or face overlaps anything else on the sheet, and it all fits on my paper.
 6. The key shows the route of my sheet, and wherever it leaves a cut edge, the same letter shows
    where it comes back.
+
+## Other rules
+- A solid is refused if its cells would be under 2 mm along an edge, or if a seam has no room for a
+  tab 1 mm deep. The second also rules out prisms with more than about 50 sides, on any paper.
+- The exit code is 2 for a wrong command line or a refused solid, and 1 if saving fails.
+- A file's name has the solid, the paper and the seed, as in box-6-6-6-a4-seed12-key.svg, so a run
+  only replaces the files of the same maze. The sheet is saved first.
+- The route crosses at least one cut seam, and may come back to a face that it has left.
+- Every cell can be reached, and there are no loops.
+- Cells are square, except on a prism's ends. Those have a slanted grid at each corner, or rings if
+  there are more than six sides, and their passages can be about half as wide.
+- A tab goes on one of the solid's sides, unless its top or bottom has far more room.

@@ -17,6 +17,14 @@ test "faces and tabs keep clear of the margins and the heading" (sample: Sample,
   }
 }
 
+test "nothing overlaps on a prism with very many sides" {
+  layout = arrange(:prism(each(13..=50), 2, each(1, 60)), :a0)
+  pieces = layout.net.outlines() + layout.tabs.map(tab => tab.outline)
+  for at, piece in pieces {
+    expect not pieces[..at].any(other => geometry.overlap(piece, other))
+  }
+}
+
 test "what can't be printed or cut is refused" {
   huge = Int.max_value()
   expect arrange(:box(huge, huge, huge), :a0) fails :tiny_cells

@@ -1,0 +1,27 @@
+#!/bin/sh
+# Runs the built program on the largest solids that fit on the largest paper.
+set -e
+
+# Takes the number of tabs to expect, and then the solid.
+check() {
+  tabs=$1
+  shift
+  "$PROGRAM" "$@" --paper a0 --seed 1
+  stem="$1-$2-$3-$4-a0-seed1"
+  test "$(sed -n "/id='tabs'/,/<\/g>/p" "$stem-sheet.svg" | grep -c '<polygon')" = "$tabs"
+
+  # Every letter is on the key exactly twice.
+  sed -n 's/.*>\([A-Z][A-Z]*\)<\/text>.*/\1/p' "$stem-key.svg" > letters
+  test "$(sort letters | uniq -c | awk '{ print $1 }' | sort -u)" = 2
+}
+
+check 7 box 131 131 131
+check 7 box 1 1 445
+check 5 prism 3 130 334
+check 99 prism 50 3 150
+
+# One more cell each way is refused, and nothing is saved.
+code=0
+"$PROGRAM" box 132 132 132 --paper a0 --out refused || code=$?
+test "$code" = 2
+test ! -e refused

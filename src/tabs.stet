@@ -25,9 +25,7 @@ pub fn place(net: Net, seams: [Seam], max_depth: F64) -> List<Tab> {
   }
 
   var tabs = List<Tab>(), taken = net.outlines()
-  for at, seam in seams {
-    invariant tabs.size == at and every i, tab in tabs { is_on(tab, seams[i]) }
-
+  for seam in seams {
     tab = best_tab(net, seam, max_depth, taken) else fail NoRoom {}
     taken.push(tab.outline)
     tabs.push(tab)

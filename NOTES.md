@@ -27,3 +27,4 @@
 - Cells are square, except on a prism's ends. Those have a slanted grid at each corner, or rings if
   there are more than six sides, and their passages can be about half as wide.
 - A tab goes on one of the solid's sides, unless its top or bottom has far more room.
+- The key's letters go A to Z, then AA, AB and so on. They shrink if the page is too crowded.

@@ -111,10 +111,10 @@ fn lettering(labels: [Label]) -> Html {
     pointers.push("<path d='{line}' stroke='{color}'/>\n")
 
     name = letters.name(label.crossing)
-    size = letters.radius * (if name.size == 1 { 1.4 } else { 1.0 })
+    size = label.radius * (if name.size == 1 { 1.4 } else { 1.0 })
     x = svg.number(label.center.x)
     disks.push("""
-      <circle cx='{x}' cy='{svg.number(label.center.y)}' r='{svg.number(letters.radius)}' fill='{color}'/>
+      <circle cx='{x}' cy='{svg.number(label.center.y)}' r='{svg.number(label.radius)}' fill='{color}'/>
       <text x='{x}' y='{svg.number(label.center.y + 0.35 * size)}' font-size='{svg.number(size)}'>{name}</text>
 
       """)

@@ -146,3 +146,8 @@ test "another seed gives another maze" {
   expect strokes(kit_for(:box(4, 4, 4), 1).sheet, "walls")
     != strokes(kit_for(:box(4, 4, 4), 2).sheet, "walls")
 }
+
+test "a key that once ran out of room has all of its letters" {
+  page = make(Recipe { solid: :prism(48, 2, 22), paper: :a4, seed: 4 }).key
+  expect group(page, "letters").count("<text") == 2 * (strokes(page, "snake").size - 1)
+}

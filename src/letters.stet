@@ -3,14 +3,14 @@
 import math { tau }
 import ./geometry { Bounds, Point, Segment }
 
-// Each letter is printed on a disk.
-pub const radius = 2.8
+// Each letter is printed on a disk, which is this large if there's room.
+const full_radius = 2.8
 
 // An open wall on a seam, where the route leaves the net and where it comes back.
 pub data Crossing { exit: Segment, entrance: Segment }
 
 // `crossing` counts along the route from 0, and `door` is the point that the label is for.
-pub data Label { crossing: Int, door: Point, center: Point }
+pub data Label { crossing: Int, door: Point, center: Point, radius: F64 }
 
 // Returns A to Z, and then AA, AB and so on.
 pub fn name(crossing: Int) -> Text {
@@ -20,34 +20,48 @@ pub fn name(crossing: Int) -> Text {
 
 // Returns two labels for each crossing. They're inside `area`, off the faces and off each other.
 pub fn place(crossings: [Crossing], faces: [List<Point>], area: Bounds) -> List<Label> {
-  var space = Space { centers: area.shrunk(radius), faces: faces.map(face => geometry.sides(face)) }
+  var radius = full_radius
+  loop {
+    if place_at_size(crossings, faces, area, radius) is some(labels) { return labels }
+    radius *= 0.8
+  }
+}
+
+fn place_at_size(
+  crossings: [Crossing],
+  faces: [List<Point>],
+  area: Bounds,
+  radius: F64,
+) -> List<Label>? {
+  var space = Space {
+    radius,
+    centers: area.shrunk(radius),
+    faces: faces.map(face => geometry.sides(face)),
+  }
+
   for crossing, doors in crossings {
     for door in [doors.exit, doors.entrance] {
-      center = space.nearest_spot(door)
-      space.labels.push(Label { crossing, door: door.middle(), center })
+      center = try space.nearest_spot(door)
+      space.labels.push(Label { crossing, door: door.middle(), center, radius })
     }
   }
 
   space.labels
 }
 
-type Space { centers: Bounds, faces: List<List<Segment>>, labels: List<Label> = [] }
-
-// The least distance from a disk to a face or another disk.
-const gap = 0.8
-
-// The distance between the spots that are tried.
-const stride = 1.0
+type Space { radius: F64, centers: Bounds, faces: List<List<Segment>>, labels: List<Label> = [] }
 
 fn Space.is_free(self, center: Point) -> Bool {
+  gap = 0.3 * @radius
   @centers.contains(center)
-    and @faces.all(sides => sides.any(side => side.inset(center) < -(radius + gap)))
-    and @labels.all(label => (label.center - center).length() > 2.0 * radius + gap)
+    and @faces.all(sides => sides.any(side => side.inset(center) < -(@radius + gap)))
+    and @labels.all(label => (label.center - center).length() > 2.0 * @radius + gap)
 }
 
 // Searches widening half circles outside the door, each from straight ahead out to both sides.
-fn Space.nearest_spot(self, door: Segment) -> Point {
-  var distance = radius + gap + stride
+fn Space.nearest_spot(self, door: Segment) -> Point? {
+  stride = @radius / 3.0
+  var distance = @radius + 2.0 * stride
   while distance < @centers.extent().length() {
     var angle = 0.0
     while angle < tau / 4.0 {
@@ -62,5 +76,5 @@ fn Space.nearest_spot(self, door: Segment) -> Point {
     distance += stride
   }
 
-  panic("the key has no tabs, so there's room for a label all around the net")
+  none
 }

@@ -15,7 +15,14 @@ test "crowded labels step aside, and stay off the face" {
   expect labels.map(label => label.crossing) == [0, 0, 1, 1, 2, 2]
   expect labels[0].center.x == 40.0
   for at, label in labels {
-    expect 42.0 + radius <= label.center.y <= 50.0 - radius
-    expect labels[..at].all(other => (other.center - label.center).length() > 2.0 * radius)
+    expect 42.0 + full_radius <= label.center.y <= 50.0 - full_radius
+    expect labels[..at].all(other => (other.center - label.center).length() > 2.0 * full_radius)
   }
+}
+
+test "labels shrink if there's no other way to fit them in" {
+  face: List<Point> = [vec2(0.0, 50.0), vec2(90.0, 50.0), vec2(90.0, 90.0), vec2(0.0, 90.0)]
+  crossing = Crossing { exit: door_at(20.0), entrance: door_at(60.0) }
+  labels = place([crossing], [face], Bounds { low: vec2(0.0, 44.0), high: vec2(90.0, 90.0) })
+  expect labels.map(label => label.radius) == List.filled(2, 0.8 * full_radius)
 }

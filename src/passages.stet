@@ -84,6 +84,7 @@ pub proof fn only_one_route(passages: Passages, one: [Int], other: [Int], finish
 
   // The first route only moves away from the start.
   never_turns_back(passages, one, finish, one.size)
+
   // So does the second, so both are the finish's chain of parents.
   never_turns_back(passages, other, finish, other.size)
   same_ancestors(passages, one, other)

@@ -22,7 +22,7 @@ pub proof fn has_no_other_route(maze: Maze, attempt: [Int]) {
 // The route aims to take this share of the cells. With much more, the dead ends get too short.
 const route_percent = 36
 
-// How many times a face is explored in search of a good leg.
+// How many times a face is explored in search of a good leg. Every second search stays on it.
 const explorations = 8
 
 // `tour` has the faces in the order that the route should reach them, each next to the one before.
@@ -45,7 +45,7 @@ pub fn carve(take cells: List<Cell>, tour: [Int], edit rng: Rng) -> Maze {
     }
   }
 
-  spread(edit passages, cells, passages.route_to(head), edit rng, (_, _) => true)
+  dig_dead_ends(edit passages, cells, passages.route_to(head), edit rng)
   route = passages.route_to(head)
   if not visits_every_face(cells, route) { panic("the route misses a face") }
   Maze { cells, passages, finish: head, route }
@@ -92,10 +92,11 @@ data Leg {
 // Returns the leg's cells, including both ends. None after the first is in `taken`.
 fn Leg.find(self, cells: [Cell], taken: Passages, edit rng: Rng) -> List<Int> {
   var paths = List<List<Int>>()
-  for _ in 0..explorations {
+  for round in 0..explorations {
+    faces = if round % 2 == 0 { @faces } else { Set.of([cells[@from].face]) }
     var trial = Passages(@from)
     spread(edit trial, cells, [@from], edit rng, (from, to) => {
-      @faces.has(cells[from].face) and not taken.reaches(to)
+      faces.has(cells[from].face) and not taken.reaches(to)
     })
 
     goal = @goals.keys().min_by(goal => (trial.steps_to(goal) - @length).abs())
@@ -107,10 +108,29 @@ fn Leg.find(self, cells: [Cell], taken: Passages, edit rng: Rng) -> List<Int> {
 }
 
 // A good path has about the right length, and spends most of it on its own face. One that wanders
-// off at once would only clip that face's corner.
+// off at once would only clip that face's corner, and one that weaves would litter the key.
 fn Leg.penalty(self, cells: [Cell], path: [Int]) -> Int {
   on_own_face = path.count(id => cells[id].face == cells[@from].face)
-  (path.size - 1 - @length).abs() + 2 * max(@length * 2 / 3 - on_own_face, 0)
+  edges_crossed = path.chunks_by(id => cells[id].face).size - 1
+  (path.size - 1 - @length).abs()
+    + 2 * max(@length * 2 / 3 - on_own_face, 0)
+    + @length * max(edges_crossed - 3, 0)
+}
+
+// The route gets a fork this often, where there's room. Left to chance, it may get very few.
+const fork_spacing = 5
+
+fn dig_dead_ends(edit passages: Passages, cells: [Cell], route: [Int], edit rng: Rng) {
+  var sources = copy route
+  for at in 0..route.size by fork_spacing {
+    free = cells[route[at]].neighbors.filter(cell => not passages.reaches(cell))
+    if rng.choice(free) is some(fork) {
+      passages.dig(route[at], fork)
+      sources.push(fork)
+    }
+  }
+
+  spread(edit passages, cells, sources, edit rng, (_, _) => true)
 }
 
 // The chance that a corridor goes on after each cell, if it can. Long corridors make dead ends that

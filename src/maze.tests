@@ -47,6 +47,11 @@ test "the route does more than clip each face" {
   }
 }
 
+test "the route doesn't weave between narrow faces" {
+  maze = carved(:prism(20, 2, 40), each(0..5))
+  expect maze.route.chunks_by(id => maze.cells[id].face).size <= 3 * 22
+}
+
 test "a route that skips a face is noticed" {
   cells = surface.cover(:box(1, 1, 1))
   expect visits_every_face(cells, [4, 0, 1, 2, 3, 5])

@@ -24,11 +24,12 @@ The solid is as large as the paper allows, so `box 6 6 6` makes a 6 cm cube with
 cells make a harder maze. Open the sheet in a browser, and print it on thin card.
 
 ## What's proved
-- There is exactly one route from the start to the finish through the maze's passages.
+- There is exactly one route from the start to the finish through the maze's passages. That
+  passages only join cells that touch is only tested.
 - Each edge of the solid pairs with one edge of another face, which has as many cells along it. A
   wall that's open from one side is open from the other.
-- Each seam that's found gets exactly one tab, on one of its two edges. Finding the seams is only
-  tested.
+- Unless a net is refused for lack of room, each seam that's found gets exactly one tab, on one of
+  its two edges. Finding the seams is only tested.
 
 ## What's checked on every run
 - The route visits every face.

@@ -40,7 +40,18 @@ fn Passages.was_dug(self, from: Int, to: Int) -> Bool {
 }
 
 pub fn Passages.is_open(self, cell: Int, neighbor: Int) -> Bool {
+  claim result == joins(self, cell, neighbor)
+
   @was_dug(cell, neighbor) or @was_dug(neighbor, cell)
+}
+
+// A passage was dug from one cell to the other, in this direction.
+pub spec fn leads_to(passages: Passages, from: Int, to: Int) -> Bool {
+  passages.links.get(to) is some(link) and link.parent is some(parent) and parent == from
+}
+
+pub spec fn joins(passages: Passages, one: Int, other: Int) -> Bool {
+  leads_to(passages, one, other) or leads_to(passages, other, one)
 }
 
 // A wall on a seam is drawn twice, once from each side, and the two have to agree.
@@ -53,7 +64,7 @@ pub spec fn is_route(passages: Passages, route: [Int], finish: Int) -> Bool {
   route.size > 0
     and route[0] == passages.start
     and route[route.size - 1] == finish
-    and (every i in 1..route.size { passages.is_open(route[i - 1], route[i]) })
+    and (every i in 1..route.size { joins(passages, route[i - 1], route[i]) })
     and (every i in 0..route.size {
       every j in 0..i { route[j] != route[i] }
     })
@@ -66,7 +77,7 @@ pub fn Passages.route_to(self, finish: Int) -> List<Int> {
   var trail: List<Int> = [finish], cell = finish
   while @link(cell).parent is some(parent) {
     invariant trail.size > 0 and trail[0] == finish and trail[trail.size - 1] == cell
-    invariant every i in 1..trail.size { @was_dug(trail[i], trail[i - 1]) }
+    invariant every i in 1..trail.size { leads_to(self, trail[i], trail[i - 1]) }
     invariant every i in 0..trail.size {
       @links.get(trail[i]) is some(link) and link.steps == @link(finish).steps - i
     }
@@ -94,7 +105,7 @@ pub proof fn only_one_route(passages: Passages, one: [Int], other: [Int], finish
 // that it just left.
 proof fn never_turns_back(passages: Passages, route: [Int], finish: Int, count: Int) {
   require is_route(passages, route, finish), 1 <= count <= route.size
-  claim every i in 1..count { passages.was_dug(route[i - 1], route[i]) }
+  claim every i in 1..count { leads_to(passages, route[i - 1], route[i]) }
 
   if count > 1 { never_turns_back(passages, route, finish, count - 1) }
 }
@@ -102,7 +113,7 @@ proof fn never_turns_back(passages: Passages, route: [Int], finish: Int, count: 
 spec fn follows_digging(passages: Passages, route: [Int]) -> Bool {
   route.size > 0
     and route[0] == passages.start
-    and every i in 1..route.size { passages.was_dug(route[i - 1], route[i]) }
+    and every i in 1..route.size { leads_to(passages, route[i - 1], route[i]) }
 }
 
 // A cell has one parent, so two such routes to the same cell agree all the way back.

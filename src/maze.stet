@@ -10,6 +10,14 @@ pub type Maze {
   pub readonly route: List<Int>,
 }
   claim passages.is_route(@passages, @route, @finish)
+  claim only_joins_neighbors(@passages, @cells)
+
+// Every passage goes through a wall of the cell that it was dug from, so none is a tunnel.
+pub spec fn only_joins_neighbors(dug: Passages, cells: [Cell]) -> Bool {
+  every from: Int, to: Int {
+    if passages.leads_to(dug, from, to) { 0 <= from < cells.size and cells[from].neighbors.has(to) }
+  }
+}
 
 // Nobody can find a shortcut, or any answer but the one on the key.
 pub proof fn has_no_other_route(maze: Maze, attempt: [Int]) {
@@ -30,6 +38,8 @@ pub fn carve(take cells: List<Cell>, tour: [Int], edit rng: Rng) -> Maze {
   start = rng.choice(roomy_cells(cells, tour[0])) else panic("a face has no cells")
   var passages = Passages(start), head = start
   for at, face in tour {
+    invariant only_joins_neighbors(passages, cells)
+
     next_face = tour.get(at + 1)
     goals = if next_face is some(next) {
       border(cells, next, face)
@@ -39,7 +49,10 @@ pub fn carve(take cells: List<Cell>, tour: [Int], edit rng: Rng) -> Maze {
 
     length = cells.count(cell => cell.face == face) * route_percent / 100
     leg = Leg { from: head, faces: Set.of(tour[..at + 1]), goals: Set.of(goals), length }
-    for cell in leg.find(cells, passages, edit rng)[1..] {
+    path = leg.find(cells, passages, edit rng)
+    for step, cell in path[1..] {
+      invariant only_joins_neighbors(passages, cells) and head == path[step]
+
       passages.dig(head, cell)
       head = cell
     }
@@ -91,8 +104,12 @@ data Leg {
 
 // Returns the leg's cells, including both ends. None after the first is in `taken`.
 fn Leg.find(self, cells: [Cell], taken: Passages, edit rng: Rng) -> List<Int> {
+  claim is_walk(cells, result, @from)
+
   var paths = List<List<Int>>()
   for round in 0..explorations {
+    invariant every path in paths { is_walk(cells, path, @from) }
+
     faces = if round % 2 == 0 { @faces } else { Set.of([cells[@from].face]) }
     var trial = Passages(@from)
     spread(edit trial, cells, [@from], edit rng, (from, to) => {
@@ -105,6 +122,12 @@ fn Leg.find(self, cells: [Cell], taken: Passages, edit rng: Rng) -> List<Int> {
   }
 
   paths.min_by(path => @penalty(cells, path)) else panic("a face wasn't explored")
+}
+
+spec fn is_walk(cells: [Cell], path: [Int], from: Int) -> Bool {
+  path.size > 0 and path[0] == from and every i in 1..path.size {
+    0 <= path[i - 1] < cells.size and cells[path[i - 1]].neighbors.has(path[i])
+  }
 }
 
 // A good path has about the right length, and spends most of it on its own face. One that wanders
@@ -121,8 +144,13 @@ fn Leg.penalty(self, cells: [Cell], path: [Int]) -> Int {
 const fork_spacing = 5
 
 fn dig_dead_ends(edit passages: Passages, cells: [Cell], route: [Int], edit rng: Rng) {
+  proved require only_joins_neighbors(passages, cells)
+  claim only_joins_neighbors(passages, cells)
+
   var sources = copy route
   for at in 0..route.size by fork_spacing {
+    invariant only_joins_neighbors(passages, cells)
+
     free = cells[route[at]].neighbors.filter(cell => not passages.reaches(cell))
     if rng.choice(free) is some(fork) {
       passages.dig(route[at], fork)
@@ -145,9 +173,16 @@ fn spread(
   edit rng: Rng,
   may_dig: fn(Int, Int) -> Bool,
 ) {
+  proved require only_joins_neighbors(passages, cells)
+  claim only_joins_neighbors(passages, cells)
+
   while not sources.is_empty() {
+    invariant only_joins_neighbors(passages, cells)
+
     var at = rng.below(sources.size)
     loop {
+      invariant only_joins_neighbors(passages, cells)
+
       from = sources[at]
       choices = cells[from].neighbors.filter(to => not passages.reaches(to) and may_dig(from, to))
       to = rng.choice(choices) else {

@@ -16,6 +16,9 @@ pub type Passages { pub readonly start: Int, links: Map<Int, Link> }
   }
 
 pub fn Passages.new(start: Int) -> Passages {
+  claim result.start == start
+  claim every from: Int, to: Int { not leads_to(result, from, to) }
+
   var links = Map<Int, Link>()
   links[start] = Link { parent: none, steps: 0 }
   Passages { start, links }
@@ -25,6 +28,10 @@ pub fn Passages.reaches(self, cell: Int) -> Bool { @links.has(cell) }
 
 pub fn Passages.dig(edit self, from: Int, to: Int) {
   require @reaches(from), not @reaches(to)
+  claim @start == old @start
+  claim every one: Int, other: Int {
+    leads_to(self, one, other) == (leads_to(old self, one, other) or (one == from and other == to))
+  }
 
   @links[to] = Link { parent: from, steps: @link(from).steps + 1 }
 }
@@ -73,6 +80,7 @@ pub spec fn is_route(passages: Passages, route: [Int], finish: Int) -> Bool {
 pub fn Passages.route_to(self, finish: Int) -> List<Int> {
   require @reaches(finish)
   claim is_route(self, result, finish)
+  claim every i in 1..result.size { leads_to(self, result[i - 1], result[i]) }
 
   var trail: List<Int> = [finish], cell = finish
   while @link(cell).parent is some(parent) {

@@ -5,7 +5,6 @@ import ./layout { Paper }
 import ./maze
 import ./sheet
 import ./solid { Solid }
-import ./surface
 import ./tour
 
 // The same recipe always gives the same maze.
@@ -18,7 +17,7 @@ pub fn make(recipe: Recipe) -> Kit {
   page = layout.arrange(recipe.solid, recipe.paper)
   var rng = random.new(recipe.seed)
   faces = tour.plan(page.net, edit rng)
-  carved = maze.carve(surface.cover(recipe.solid), faces, edit rng)
+  carved = maze.carve(page.net.solid, faces, edit rng)
   Kit {
     sheet: sheet.draw(carved, page, recipe.title()),
     key: key.draw(carved, page, recipe.title()),

@@ -1,27 +1,38 @@
 // Carves the maze: first the route, one face at a time, and then dead ends in all that's left.
 import random { Rng }
-import ./passages { Passages }
+import ./passages { Passages, is_route, leads_to }
+import ./solid { Solid }
 import ./surface { Cell }
 
 pub type Maze {
+  pub readonly solid: Solid,
   pub readonly cells: List<Cell>,
   pub readonly passages: Passages,
   pub readonly finish: Int,
   pub readonly route: List<Int>,
 }
-  claim passages.is_route(@passages, @route, @finish)
+  claim is_route(@passages, @route, @finish)
   claim only_joins_neighbors(@passages, @cells)
+  claim every face in 0..@solid.side_count() + 2 { visits(@cells, @route, face) }
+
+pub spec fn visits(cells: [Cell], route: [Int], face: Int) -> Bool {
+  any id in route { is_on_face(cells, id, face) }
+}
+
+spec fn is_on_face(cells: [Cell], id: Int, face: Int) -> Bool {
+  0 <= id < cells.size and cells[id].face == face
+}
 
 // Every passage goes through a wall of the cell that it was dug from, so none is a tunnel.
 pub spec fn only_joins_neighbors(dug: Passages, cells: [Cell]) -> Bool {
   every from: Int, to: Int {
-    if passages.leads_to(dug, from, to) { 0 <= from < cells.size and cells[from].neighbors.has(to) }
+    if leads_to(dug, from, to) { 0 <= from < cells.size and cells[from].neighbors.has(to) }
   }
 }
 
 // Nobody can find a shortcut, or any answer but the one on the key.
 pub proof fn has_no_other_route(maze: Maze, attempt: [Int]) {
-  require passages.is_route(maze.passages, attempt, maze.finish)
+  require is_route(maze.passages, attempt, maze.finish)
   claim attempt == maze.route
 
   passages.only_one_route(maze.passages, attempt, maze.route, maze.finish)
@@ -34,11 +45,16 @@ const route_percent = 36
 const explorations = 8
 
 // `tour` has the faces in the order that the route should reach them, each next to the one before.
-pub fn carve(take cells: List<Cell>, tour: [Int], edit rng: Rng) -> Maze {
+pub fn carve(solid: Solid, tour: [Int], edit rng: Rng) -> Maze {
+  proved require every face in 0..solid.side_count() + 2 { tour.has(face) }
+  claim result.solid == solid
+
+  cells = surface.cover(solid)
   start = rng.choice(roomy_cells(cells, tour[0])) else panic("a face has no cells")
-  var passages = Passages(start), head = start
+  var passages = Passages(start), head = start, route: List<Int> = [start]
   for at, face in tour {
-    invariant only_joins_neighbors(passages, cells)
+    invariant only_joins_neighbors(passages, cells) and is_route(passages, route, head)
+    invariant every i in 0..min(at + 1, tour.size) { visits(cells, route, tour[i]) }
 
     next_face = tour.get(at + 1)
     goals = if next_face is some(next) {
@@ -52,25 +68,23 @@ pub fn carve(take cells: List<Cell>, tour: [Int], edit rng: Rng) -> Maze {
     path = leg.find(cells, passages, edit rng)
     for step, cell in path[1..] {
       invariant only_joins_neighbors(passages, cells) and head == path[step]
+      invariant is_route(passages, route, head)
+      invariant every i in 0..at + 1 { visits(cells, route, tour[i]) }
 
       passages.dig(head, cell)
+      route.push(cell)
       head = cell
     }
   }
 
-  dig_dead_ends(edit passages, cells, passages.route_to(head), edit rng)
-  route = passages.route_to(head)
-  if not visits_every_face(cells, route) { panic("the route misses a face") }
-  Maze { cells, passages, finish: head, route }
-}
-
-fn visits_every_face(cells: [Cell], route: [Int]) -> Bool {
-  visited = Set.of(route.map(id => cells[id].face))
-  cells.all(cell => visited.has(cell.face))
+  dig_dead_ends(edit passages, cells, route, edit rng)
+  Maze { solid, cells, passages, finish: head, route }
 }
 
 // Returns the cells of a face that have the most room for the picture at the start or the finish.
 fn roomy_cells(cells: [Cell], face: Int) -> List<Int> {
+  claim every id in result { is_on_face(cells, id, face) }
+
   var most = 0.0
   for cell in cells {
     if cell.face == face { most = max(most, cell.room()) }
@@ -81,6 +95,8 @@ fn roomy_cells(cells: [Cell], face: Int) -> List<Int> {
 
 // Returns the cells of a face that touch another face.
 fn border(cells: [Cell], face: Int, other: Int) -> List<Int> {
+  claim every id in result { is_on_face(cells, id, face) }
+
   ids_where(cells, cell => cell.face == face and cell.neighbors.any(id => cells[id].face == other))
 }
 
@@ -104,11 +120,13 @@ data Leg {
 
 // Returns the leg's cells, including both ends. None after the first is in `taken`.
 fn Leg.find(self, cells: [Cell], taken: Passages, edit rng: Rng) -> List<Int> {
-  claim is_walk(cells, result, @from)
+  claim is_walk(cells, result, @from) and @goals.has(result[result.size - 1])
 
   var paths = List<List<Int>>()
   for round in 0..explorations {
-    invariant every path in paths { is_walk(cells, path, @from) }
+    invariant every path in paths {
+      is_walk(cells, path, @from) and @goals.has(path[path.size - 1])
+    }
 
     faces = if round % 2 == 0 { @faces } else { Set.of([cells[@from].face]) }
     var trial = Passages(@from)
@@ -140,16 +158,23 @@ fn Leg.penalty(self, cells: [Cell], path: [Int]) -> Int {
     + @length * max(edges_crossed - 3, 0)
 }
 
+spec fn keeps(later: Passages, earlier: Passages) -> Bool {
+  later.start == earlier.start and every from: Int, to: Int {
+    if leads_to(earlier, from, to) { leads_to(later, from, to) }
+  }
+}
+
 // The route gets a fork this often, where there's room. Left to chance, it may get very few.
 const fork_spacing = 5
 
 fn dig_dead_ends(edit passages: Passages, cells: [Cell], route: [Int], edit rng: Rng) {
   proved require only_joins_neighbors(passages, cells)
   claim only_joins_neighbors(passages, cells)
+  claim keeps(passages, old passages)
 
   var sources = copy route
   for at in 0..route.size by fork_spacing {
-    invariant only_joins_neighbors(passages, cells)
+    invariant only_joins_neighbors(passages, cells) and keeps(passages, old passages)
 
     free = cells[route[at]].neighbors.filter(cell => not passages.reaches(cell))
     if rng.choice(free) is some(fork) {
@@ -175,13 +200,14 @@ fn spread(
 ) {
   proved require only_joins_neighbors(passages, cells)
   claim only_joins_neighbors(passages, cells)
+  claim keeps(passages, old passages)
 
   while not sources.is_empty() {
-    invariant only_joins_neighbors(passages, cells)
+    invariant only_joins_neighbors(passages, cells) and keeps(passages, old passages)
 
     var at = rng.below(sources.size)
     loop {
-      invariant only_joins_neighbors(passages, cells)
+      invariant only_joins_neighbors(passages, cells) and keeps(passages, old passages)
 
       from = sources[at]
       choices = cells[from].neighbors.filter(to => not passages.reaches(to) and may_dig(from, to))

@@ -1,13 +1,12 @@
 import graph
 import ./net
 import ./samples { Sample }
-import ./solid { Solid }
 import ./tour
 
 fn carved(solid: Solid, seed: Int) -> Maze {
   var rng = random.new(seed)
   faces = tour.plan(net.unfoldings(solid)[0], edit rng)
-  carve(surface.cover(solid), faces, edit rng)
+  carve(solid, faces, edit rng)
 }
 
 fn Maze.exits(self, cell: Int) -> List<Int> {
@@ -50,10 +49,4 @@ test "the route does more than clip each face" {
 test "the route doesn't weave between narrow faces" {
   maze = carved(:prism(20, 2, 40), each(0..5))
   expect maze.route.chunks_by(id => maze.cells[id].face).size <= 3 * 22
-}
-
-test "a route that skips a face is noticed" {
-  cells = surface.cover(:box(1, 1, 1))
-  expect visits_every_face(cells, [4, 0, 1, 2, 3, 5])
-  expect not visits_every_face(cells, [4, 0, 1, 2, 3])
 }

@@ -1,7 +1,7 @@
 // Unfolds a solid into a net: one flat piece, whose faces are joined by folds.
 import vectors { vec2 }
 import ./geometry { Bounds, Placement, Point, Segment }
-import ./solid { Edge, Solid }
+import ./solid { Edge, Solid, meet }
 
 // Two edges that are apart on the net, and are glued together.
 pub data Seam { one: Edge, other: Edge }
@@ -11,6 +11,7 @@ pub type Net {
   placements: List<Placement>,  // from each face's own coordinates to the net's
   folds: Set<(Int, Int)>,       // the pairs of faces that stay joined, in both orders
 }
+  claim every face: Int, other: Int { @folds.has((face, other)) == @folds.has((other, face)) }
 
 // Returns the nets that are worth trying on a page. Strips suit tall solids and flowers flat ones.
 pub fn unfoldings(solid: Solid) -> List<Net> {
@@ -88,10 +89,46 @@ pub fn Net.is_cut(self, face: Int, other: Int) -> Bool {
   face != other and not @folds.has((face, other))
 }
 
+// The two edges meet on the solid, and are cut apart on the net. The one on the earlier face comes
+// first, so there's just one way to name each seam.
+pub spec fn is_seam(net: Net, one: Edge, other: Edge) -> Bool {
+  meet(net.solid, one, other) and one.face < other.face and not is_folded(net, one.face, other.face)
+}
+
+pub spec fn is_folded(net: Net, face: Int, other: Int) -> Bool { net.folds.has((face, other)) }
+
+spec fn comes_before(edge: Edge, face: Int, index: Int) -> Bool {
+  edge.face < face or (edge.face == face and edge.index < index)
+}
+
+// The list has each of the net's seams once, and nothing else.
+pub spec fn lists_seams(net: Net, seams: [Seam]) -> Bool {
+  every seam: Seam {
+    seams.count_of(seam) == if is_seam(net, seam.one, seam.other) { 1 } else { 0 }
+  }
+}
+
+spec fn lists_seams_before(net: Net, seams: [Seam], face: Int, index: Int) -> Bool {
+  every seam: Seam {
+    seams.count_of(seam)
+      == if is_seam(net, seam.one, seam.other) and comes_before(seam.one, face, index) {
+        1
+      } else {
+        0
+      }
+  }
+}
+
 pub fn Net.seams(self) -> List<Seam> {
+  claim lists_seams(self, result)
+
   var seams = List<Seam>()
   for face in 0..@solid.face_count() {
-    for one in @solid.edges(face) {
+    invariant lists_seams_before(self, seams, face, 0)
+
+    for index, one in @solid.edges(face) {
+      invariant lists_seams_before(self, seams, face, index)
+
       other = @solid.across(one)
       if face < other.face and @is_cut(face, other.face) { seams.push(Seam { one, other }) }
     }

@@ -57,6 +57,10 @@ pub fn Solid.length(self, edge: Edge) -> Length {
 
 // Returns the edge that this one meets on the folded solid.
 pub fn Solid.across(self, edge: Edge) -> Edge {
+  claim if has_edge(self, edge) {
+    every other: Edge { meet(self, edge, other) == (other == result) }
+  }
+
   sides = @side_count()
   if edge.face == @top() { return Edge { face: edge.index, index: upper_edge } }
   if edge.face == @bottom() {
@@ -78,6 +82,23 @@ fn from_below(position: Int, sides: Int) -> Int {
 
 pub spec fn has_edge(solid: Solid, edge: Edge) -> Bool {
   0 <= edge.face < solid.side_count() + 2 and 0 <= edge.index < solid.edge_count(edge.face)
+}
+
+// The two edges come together when the solid is folded.
+pub spec fn meet(solid: Solid, one: Edge, other: Edge) -> Bool {
+  side_meets(solid.side_count(), one, other) or side_meets(solid.side_count(), other, one)
+}
+
+// A side meets the top above it, the bottom below it, and the next side on its right.
+spec fn side_meets(sides: Int, side: Edge, other: Edge) -> Bool {
+  0 <= side.face < sides and match side.index {
+    solid.upper_edge => other.face == sides and other.index == side.face
+    solid.lower_edge => other.face == sides + 1
+      and other.index == (if side.face == 0 { 0 } else { sides - side.face })
+    solid.right_edge => other.index == left_edge
+      and other.face == (if side.face == sides - 1 { 0 } else { side.face + 1 })
+    else => false
+  }
 }
 
 // Every edge meets just one other, which is on another face and has as many cells along it.

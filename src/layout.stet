@@ -32,6 +32,8 @@ pub fn Paper.drawing_area(self) -> Bounds {
 }
 
 pub type Layout { pub readonly paper: Paper, pub readonly net: Net, pub readonly tabs: List<Tab> }
+  claim tabs.glue_each_seam_once(@tabs, @net)
+  claim every tab in @tabs { tabs.is_attached(tab, @net) }
 
 pub table Misfit | message: LogLine {
   tiny_cells     | "the cells would be under 2 mm wide, so choose fewer cells or larger paper"
@@ -39,6 +41,8 @@ pub table Misfit | message: LogLine {
 }
 
 pub fn arrange(solid: Solid, paper: Paper) -> Layout {
+  claim if succeeds { result.net.solid == solid and result.paper == paper }
+
   frame = paper.drawing_area().shrunk(paper.tab_depth)
 
   // This refuses a huge solid before any time or memory goes into it.
@@ -54,7 +58,7 @@ pub fn arrange(solid: Solid, paper: Paper) -> Layout {
   if nets.is_empty() { fail Misfit.tiny_cells }
 
   for each in nets {
-    placed = tabs.place(each, each.seams(), paper.tab_depth) catch tabs.NoRoom(_) { continue }
+    placed = tabs.place(each, paper.tab_depth) catch tabs.NoRoom(_) { continue }
     return Layout { paper, net: each, tabs: placed }
   }
 

@@ -15,6 +15,8 @@ pub type Net {
 
 // Returns the nets that are worth trying on a page. Strips suit tall solids and flowers flat ones.
 pub fn unfoldings(solid: Solid) -> List<Net> {
+  claim every net in result { net.solid == solid }
+
   // With four sides, the solid can stand on any of its three kinds of face.
   bases: List<Int> = if solid.side_count() == 4 { [solid.bottom(), 0, 1] } else { [solid.bottom()] }
   var nets = List<Net>()
@@ -33,6 +35,8 @@ pub fn unfoldings(solid: Solid) -> List<Net> {
 // Lays the faces around the base in a row, with the base and the lid on the middle one. `feet` has
 // the edge by which each of those faces stands on the base.
 fn strip(solid: Solid, feet: [Edge]) -> Net {
+  claim result.solid == solid
+
   var net = Net(solid)
   for foot in feet[..feet.size - 1] { net.unfold(turned(foot, 3)) }
   middle = feet[feet.size / 2]
@@ -43,6 +47,8 @@ fn strip(solid: Solid, feet: [Edge]) -> Net {
 
 // Spreads those faces around the base like petals, with the lid on the tip of the first.
 fn flower(solid: Solid, feet: [Edge]) -> Net {
+  claim result.solid == solid
+
   var net = Net(solid)
   net.unfold(feet[0])
   net.unfold(turned(feet[0], 2))
@@ -141,6 +147,8 @@ pub fn Net.quarter_turned(self) -> Net { @moved(Placement { x_axis: vec2(0.0, 1.
 
 // Returns the net in the middle of a frame, as large as fits.
 pub fn Net.fitted(self, frame: Bounds) -> Net {
+  claim result.solid == @solid
+
   bounds = Bounds.around(@outlines().flat_map(outline => outline))
   scales = frame.extent() / bounds.extent()
   scale = min(scales.x, scales.y)

@@ -1,8 +1,8 @@
 // Gives each seam of a net one glue tab. Lengths are in millimeters.
 import math { pi }
 import ./geometry { Point, Segment }
-import ./net { Net, Seam }
-import ./solid { Edge }
+import ./net { Net, Seam, is_folded }
+import ./solid { Edge, has_edge, meet }
 
 // The outline starts at the start of the edge, and goes around the outside to the edge's end.
 pub data Tab { edge: Edge, outline: List<Point> }
@@ -18,14 +18,47 @@ const tapers = [1.0, 0.8, 0.6, 0.45, 0.3, 0.2, 0.1]
 // A tab needs room for one that's this much steeper and deeper, so that scissors can get around it.
 const clearance = 1.15
 
-// Returns a tab for each seam, in the same order.
-pub fn place(net: Net, seams: [Seam], max_depth: F64) -> List<Tab> {
+// Wherever two edges meet, they have one tab between them if they're cut apart, and none if not.
+pub spec fn glue_each_seam_once(tabs: [Tab], net: Net) -> Bool {
+  every one: Edge, other: Edge {
+    if meet(net.solid, one, other) {
+      count_on(tabs, one, other) == if is_folded(net, one.face, other.face) { 0 } else { 1 }
+    }
+  }
+}
+
+spec fn count_on(tabs: [Tab], one: Edge, other: Edge) -> Int {
+  tabs.count(tab => tab.edge == one or tab.edge == other)
+}
+
+// The tab's base is one of the solid's edges, just where this net has it.
+pub spec fn is_attached(tab: Tab, net: Net) -> Bool {
+  has_edge(net.solid, tab.edge)
+    and tab.outline.size == 4
+    and net.line(tab.edge) returns _
+    and identical(net.line(tab.edge), Segment { from: tab.outline[0], to: tab.outline[3] })
+}
+
+pub fn place(net: Net, max_depth: F64) -> List<Tab> {
+  claim if succeeds { glue_each_seam_once(result, net) }
   claim if succeeds {
-    result.size == seams.size and every i, tab in result { is_on(tab, seams[i]) }
+    every tab in result { is_attached(tab, net) }
   }
 
+  seams = net.seams()
   var tabs = List<Tab>(), taken = net.outlines()
-  for seam in seams {
+  for at, seam in seams {
+    invariant every tab in tabs { is_attached(tab, net) }
+    invariant every one: Edge, other: Edge {
+      if meet(net.solid, one, other) {
+        count_on(tabs, one, other)
+          == seams[..at].count_of(Seam { one, other })
+            + seams[..at].count_of(Seam { one: other, other: one })
+      }
+    }
+
+    prove seams.count_of(seam) > 0
+    prove meet(net.solid, seam.one, seam.other)
     tab = best_tab(net, seam, max_depth, taken) else fail NoRoom {}
     taken.push(tab.outline)
     tabs.push(tab)
@@ -34,11 +67,14 @@ pub fn place(net: Net, seams: [Seam], max_depth: F64) -> List<Tab> {
   tabs
 }
 
-pub spec fn is_on(tab: Tab, seam: Seam) -> Bool { tab.edge == seam.one or tab.edge == seam.other }
-
 // A seam's first edge is on one of the solid's sides. It gets the tab unless the other has far more
 // room, since the ends are easiest to glue on if they have no tabs of their own.
 fn best_tab(net: Net, seam: Seam, max_depth: F64, taken: [List<Point>]) -> Tab? {
+  proved require has_edge(net.solid, seam.one) and has_edge(net.solid, seam.other)
+  claim if result is some(tab) {
+    (tab.edge == seam.one or tab.edge == seam.other) and is_attached(tab, net)
+  }
+
   fallback = largest_tab(net, seam.other, max_depth, taken)
   preferred = largest_tab(net, seam.one, max_depth, taken) else return fallback
   is_cramped = fallback is some(other)
@@ -47,7 +83,8 @@ fn best_tab(net: Net, seam: Seam, max_depth: F64, taken: [List<Point>]) -> Tab? 
 }
 
 fn largest_tab(net: Net, edge: Edge, max_depth: F64, taken: [List<Point>]) -> Tab? {
-  claim if result is some(tab) { tab.edge == edge }
+  proved require has_edge(net.solid, edge)
+  claim if result is some(tab) { tab.edge == edge and is_attached(tab, net) }
 
   base = net.line(edge)
   shapes = shapes_behind(net, net.solid.across(edge), max_depth)

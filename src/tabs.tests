@@ -6,7 +6,7 @@ const frame = Bounds { low: vec2(0.0, 0.0), high: vec2(400.0, 400.0) }
 
 test "every tab of a cube has its full size" {
   cube = net.unfoldings(:box(1, 1, 1))[0].fitted(frame)
-  areas = place(cube, cube.seams(), 10.0).map(tab => geometry.area(tab.outline).round())
+  areas = place(cube, 10.0).map(tab => geometry.area(tab.outline).round())
   expect areas == List.filled(7, 900.0)
 }
 
@@ -14,7 +14,7 @@ test "no tab overlaps a face or another tab, on any net" (sample: Sample) {
   for unfolded in net.unfoldings(sample.solid()) {
     fitted = unfolded.fitted(frame)
     var others = fitted.outlines()
-    for tab in place(fitted, fitted.seams(), 10.0) {
+    for tab in place(fitted, 10.0) {
       expect fitted.line(tab.edge).inset(tab.outline[1]) <= -1.0
       expect not others.any(other => geometry.overlap(tab.outline, other))
       others.push(tab.outline)
@@ -24,5 +24,5 @@ test "no tab overlaps a face or another tab, on any net" (sample: Sample) {
 
 test "a gap that's too narrow for any tab is refused" {
   drum = net.unfoldings(:prism(60, 1, 1))[0].fitted(frame)
-  expect place(drum, drum.seams(), 10.0) fails NoRoom {}
+  expect place(drum, 10.0) fails NoRoom {}
 }

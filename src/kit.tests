@@ -1,11 +1,31 @@
 // These check the rules in NOTES.md on the finished pages, as someone with scissors would.
 import graph
 import vectors { vec2 }
-import ./printout { Flat, Spot, between, depth_in, group, meets, polygons, sides, strokes, touches }
+import ./printout {
+  Flat, Line, Spot, between, depth_in, group, meets, polygons, sides, strokes, touches,
+}
 import ./samples { Sample }
 
 fn kit_for(sample: Sample, seed: u64) -> Kit {
   make(Recipe { solid: sample.solid(), paper: :a4, seed })
+}
+
+test "the red line goes around the outside, and every hinge is dotted" (sample: Sample) {
+  page = kit_for(sample, 0).sheet
+  borders = (polygons(page, "faces") + polygons(page, "tabs")).flat_map(piece => sides(piece))
+  red = printout.lines(page, :red)
+  dotted = printout.lines(page, :dotted)
+  for border in borders {
+    pieces = times_drawn(borders, border)
+    expect (pieces, times_drawn(red, border), times_drawn(dotted, border)) is (1, 1, 0) | (2, 0, 1)
+  }
+
+  // So there's no line anywhere else.
+  expect red.size + 2 * dotted.size == borders.size
+}
+
+fn times_drawn(lines: [Line], line: Line) -> Int {
+  lines.count(other => printout.is_same_line(line, other))
 }
 
 test "the sheet folds shut, with one tab on each seam and none on a fold" (sample: Sample) {

@@ -1,5 +1,6 @@
 // Reads a finished page back from its SVG, and folds it up in three dimensions. This knows only
 // what's printed, and calls none of the program's code.
+import codec
 import math { tau }
 import vectors { Vec2, Vec3, vec2, vec3 }
 
@@ -40,11 +41,55 @@ pub fn strokes(page: Str, id: Str) -> List<List<Flat>> {
   between(page, "<path id='{id}' d='M", "'")[0].split('M').map(text => points(text))
 }
 
+pub type Line = (Flat, Flat)
+pub type Pen = red | dotted | dark
+
+pub fn is_same_line(one: Line, other: Line) -> Bool {
+  (touches(one.0, other.0) and touches(one.1, other.1))
+    or (touches(one.0, other.1) and touches(one.1, other.0))
+}
+
+pub fn attribute(tag: Str, name: Str) -> Text? {
+  rest = try tag.cut_text(" {name}='").1
+  rest.cut('\'').0
+}
+
+// Returns how a path looks on paper, or none if it's unlike every pen or too faint to follow.
+fn pen_of(tag: Str) -> Pen? {
+  if number(try attribute(tag, "stroke-width")) < 0.1 { return none }
+  color = try codec.from_hex((try attribute(tag, "stroke")).trim_prefix("#"))
+  [red, green, blue] = color else return none
+  if attribute(tag, "stroke-dasharray") is some(pattern) {
+    has_dots = pattern.words().all(length => 0.2 <= number(length) <= 2.0)
+    return if has_dots and color.all(level => level < 180) { :dotted } else { none }
+  }
+
+  if green > 90 or blue > 90 { return none }
+  if red > 180 { :red } else if red <= 90 { :dark } else { none }
+}
+
+// Returns a sheet's straight lines in one pen. They're told apart by their looks and not by their
+// ids, and one that's drawn before a face or a tab doesn't count, since that may paint over it.
+pub fn lines(sheet: Str, pen: Pen) -> List<Line> {
+  layers = sheet.split_text("<polygon").list()
+  var found = List<Line>()
+  for tag in between(layers[layers.size - 1], "<path", ">") {
+    path = attribute(tag, "d") else panic("a path has no shape")
+    if pen_of(tag) != pen or not path.contains(" L") { continue }
+    for stroke in path.trim_prefix("M").split('M') {
+      [from, to] = points(stroke) else panic("a line isn't straight")
+      found.push((from, to))
+    }
+  }
+
+  found
+}
+
 pub fn picture_position(page: Str, id: Str) -> Flat {
   points(between(group(page, id), "matrix(", ")")[0])[2]
 }
 
-pub fn sides(polygon: [Flat]) -> List<(Flat, Flat)> {
+pub fn sides(polygon: [Flat]) -> List<Line> {
   List.filled_by(polygon.size, at => (polygon[at], polygon[(at + 1) % polygon.size]))
 }
 
@@ -73,13 +118,15 @@ fn Crease.turn(self, spot: Spot) -> Spot {
 // `creases` has the folds between each face and the first, nearest first.
 pub type Model { pub readonly faces: List<List<Flat>>, creases: Map<Int, List<Crease>> }
 
-// Folds the page wherever two faces lie edge to edge.
+// Folds the page along each dotted line that lies between two faces.
 pub fn fold(page: Str) -> Model {
   faces = polygons(page, "faces")
+  dotted = lines(page, :dotted)
   var creases = Map<Int, List<Crease>>(), waiting: List<(Int, List<Crease>)> = [(0, [])]
   while waiting.pop() is some((face, earlier)) {
     creases[face] = earlier
     for (from, to) in sides(faces[face]) {
+      if not dotted.any(line => is_same_line(line, (from, to))) { continue }
       next = faces.find_where(
         other => sides(other).any(((a, b)) => touches(a, to) and touches(b, from))
       ) else continue

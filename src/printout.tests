@@ -85,6 +85,17 @@ pub fn lines(sheet: Str, pen: Pen) -> List<Line> {
   found
 }
 
+// Returns the paper's size in millimeters, which have to be the drawing's unit too.
+pub fn paper_size(page: Str) -> Flat {
+  tag = page.cut('>').0
+  [width, height, view] = ["width", "height", "viewBox"].filter_map(name => attribute(tag, name))
+    else panic("the page has no size")
+  expect width.ends_with("mm") and height.ends_with("mm")
+  size = vec2(number(width.trim_suffix("mm")), number(height.trim_suffix("mm")))
+  expect points(view) == [vec2(0.0, 0.0), size]
+  size
+}
+
 pub fn picture_position(page: Str, id: Str) -> Flat {
   points(between(group(page, id), "matrix(", ")")[0])[2]
 }

@@ -2,8 +2,17 @@
 // this calls none of the program's code.
 import graph
 import vectors { vec2 }
-import ./printout {
-  Flat, Line, Spot, between, depth_in, group, meets, polygons, sides, strokes, touches,
+import ./folding { Places, meets }
+import ./printout { Flat, Line, between, depth_in, group, polygons, sides, slot, strokes, touches }
+
+pub fn check_all(sheet: Str, key: Str) {
+  check_guide_lines(sheet)
+  check_seams(sheet)
+  check_overlaps(sheet)
+  check_walls_at_edges(sheet)
+  check_one_route(sheet)
+  check_snake(sheet, key)
+  check_letters(key)
 }
 
 pub fn check_guide_lines(page: Str) {
@@ -24,7 +33,7 @@ fn times_drawn(lines: [Line], line: Line) -> Int {
 }
 
 pub fn check_seams(page: Str) {
-  model = printout.fold(page)
+  model = folding.fold(page)
   tab_bases = polygons(page, "tabs").map(tab => (tab[0] + tab[3]) / 2)
   edges = model.faces.flat_map(face => sides(face))
   lifted = edges.map(((from, to)) => (model.lift(from), model.lift(to)))
@@ -60,36 +69,32 @@ pub fn check_overlaps(page: Str) {
 }
 
 pub fn check_walls_at_edges(page: Str) {
-  model = printout.fold(page)
-  on_edges = strokes(page, "walls")
-    .map(wall => (wall[0] + wall[1]) / 2)
-    .filter(middle => model.faces.all(face => depth_in(face, middle) < 0.03))
+  model = folding.fold(page)
+  on_edges = printout.lines(page, :dark)
+    .map(((from, to)) => (from + to) / 2)
+    .filter(middle => model.is_on_edge(middle))
     .map(middle => model.lift(middle))
   expect on_edges.size > 0
-  for spot in on_edges { expect on_edges.count(other => meets(spot, other)) == 2 }
-}
 
-// Returns the post's number, and adds it if it's new.
-fn number_post(edit posts: List<Spot>, spot: Spot) -> Int {
-  if posts.find_where(post => meets(post, spot)) is some(known) { return known }
-  posts.push(spot)
-  posts.size - 1
+  var places = Places(), walls_at = Map<Int, Int>()
+  for spot in on_edges { walls_at.increment(places.number(spot)) }
+  for _, count in walls_at { expect count == 2 }
 }
 
 // On a closed surface, a ring of walls would shut some cells off, and an island of walls would have
 // a way around each side. So there's one route between any two places just if the walls are a tree.
 pub fn check_one_route(page: Str) {
-  model = printout.fold(page)
-  var posts = List<Spot>(), walls = Set<(Int, Int)>()
-  for wall in strokes(page, "walls") {
-    from = number_post(edit posts, model.lift(wall[0]))
-    to = number_post(edit posts, model.lift(wall[1]))
+  model = folding.fold(page)
+  var posts = Places(), walls = Set<(Int, Int)>()
+  for wall in printout.lines(page, :dark) {
+    from = posts.number(model.lift(wall.0))
+    to = posts.number(model.lift(wall.1))
     walls.extend([(from, to), (to, from)])
   }
 
-  joined = graph.Graph.from_edges(posts.size, walls.keys()) else panic("a wall has no post")
+  joined = graph.Graph.from_edges(posts.count, walls.keys()) else panic("a wall has no post")
   expect joined.reached([0]).all(is_reached => is_reached)
-  expect walls.size / 2 == posts.size - 1
+  expect walls.size / 2 == posts.count - 1
 }
 
 // Returns the snake's strokes on a key, from the start to the apple.
@@ -110,6 +115,17 @@ fn hits(from: Flat, to: Flat, wall: [Flat]) -> Bool {
   -0.05 < distance < (to - from).length() + 0.05
 }
 
+// Returns the squares of a coarse grid that cover a line, with room to spare.
+fn squares_around(line: [Flat]) -> List<(Int, Int)> {
+  (low, high) = printout.bounds(line)
+  var squares = List<(Int, Int)>()
+  for x in slot(low.x - 0.1)..=slot(high.x + 0.1) {
+    for y in slot(low.y - 0.1)..=slot(high.y + 0.1) { squares.push((x, y)) }
+  }
+
+  squares
+}
+
 pub fn check_snake(sheet: Str, key: Str) {
   for id in ["start", "finish"] {
     expect printout.picture_position(sheet, id) == printout.picture_position(key, id)
@@ -118,13 +134,23 @@ pub fn check_snake(sheet: Str, key: Str) {
   walls = strokes(sheet, "walls")
   expect strokes(key, "walls") == walls
 
-  model = printout.fold(sheet)
+  var walls_by_square = Map<(Int, Int), List<Int>>()
+  for id, wall in walls {
+    for square in squares_around(wall) { walls_by_square.get_or_insert(square, []).push(id) }
+  }
+
+  model = folding.fold(sheet)
   snake = snake_strokes(key)
   var head = snake[0][0]
   for stroke in snake {
     expect meets(model.lift(head), model.lift(stroke[0]))
     for at in 1..stroke.size {
-      expect not walls.any(wall => hits(stroke[at - 1], stroke[at], wall))
+      step = stroke[at - 1..at + 1]
+      expect model.face_under(step) is not none
+      for square in squares_around(step) {
+        nearby = walls_by_square.get(square) else continue
+        expect not nearby.any(id => hits(step[0], step[1], walls[id]))
+      }
     }
 
     head = stroke[stroke.size - 1]

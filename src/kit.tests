@@ -2,7 +2,7 @@
 import vectors { vec2 }
 import ./inspection
 import ./printout { Flat, group, strokes }
-import ./samples { Sample }
+import ./samples { LargeSample, Sample }
 
 fn kit_for(sample: Sample, paper: Paper, seed: u64) -> Kit {
   make(Recipe { solid: sample.solid(), paper, seed })
@@ -75,6 +75,50 @@ test "both ends of each break in the snake have the same letter" (
   seed: u64,
 ) {
   inspection.check_letters(kit_for(sample, paper, seed).key)
+}
+
+fn inspect(recipe: Recipe) {
+  pages = make(recipe)
+  inspection.check_all(pages.sheet, pages.key)
+}
+
+test "every rule holds on prisms of 13 to 54 sides" {
+  set_time_limit(120s)
+  sides = each(13..=54)
+  inspect(Recipe {
+    solid: :prism(sides, 2, each(sides / 6, 20)),
+    paper: Paper.all[sides % 7],
+    seed: u64(sides),
+  })
+}
+
+test "every rule holds on a larger solid, unless it's refused" (
+  sample: LargeSample,
+  paper: Paper,
+  seed: u64,
+) {
+  set_time_limit(120s)
+  pages = make(Recipe { solid: sample.solid(), paper, seed }) catch _ { return }
+  inspection.check_all(pages.sheet, pages.key)
+}
+
+test "every rule holds on the largest, longest and flattest solids" {
+  set_time_limit(10m)
+  (solid, paper) = each(
+    (Solid.box(131, 131, 131), Paper.a0),
+    (Solid.box(30, 30, 30), Paper.a4),
+    (Solid.box(1, 1, 445), Paper.a0),
+    (Solid.box(445, 1, 1), Paper.a0),
+    (Solid.box(50, 1, 50), Paper.tabloid),
+    (Solid.prism(3, 130, 334), Paper.a0),
+    (Solid.prism(5, 15, 30), Paper.letter),
+    (Solid.prism(6, 30, 1), Paper.a2),
+    (Solid.prism(7, 20, 9), Paper.a3),
+    (Solid.prism(30, 3, 300), Paper.a0),
+    (Solid.prism(50, 3, 150), Paper.a0),
+    (Solid.prism(54, 4, 6), Paper.a1),
+  )
+  inspect(Recipe { solid, paper, seed: 1 })
 }
 
 test "another seed gives another maze" {

@@ -1,18 +1,14 @@
-// Reads a finished page back from its SVG, and folds it up in three dimensions. This knows only
-// what's printed, and calls none of the program's code.
+// Reads a finished page back from its SVG. This knows only what's printed, and calls none of the
+// program's code.
 import codec
-import math { tau }
-import vectors { Vec2, Vec3, vec2, vec3 }
+import vectors { Vec2, vec2 }
 
 pub type Flat = Vec2<F64>
-pub type Spot = Vec3<F64>
 
-// Coordinates are printed to a hundredth of a millimeter, and each fold magnifies their rounding.
-const flat_slack = 0.03
-const folded_slack = 0.3
+// Coordinates are printed to a hundredth of a millimeter.
+pub const flat_slack = 0.03
 
 pub fn touches(one: Flat, other: Flat) -> Bool { (one - other).length() < flat_slack }
-pub fn meets(one: Spot, other: Spot) -> Bool { (one - other).length() < folded_slack }
 
 // Returns each piece of the text that lies between these two marks.
 pub fn between(text: Str, open: Str, close: Str) -> List<Text> {
@@ -114,52 +110,22 @@ pub fn depth_in(polygon: [Flat], point: Flat) -> F64 {
   depth
 }
 
-// A turn around a line of the flat page.
-data Crease { from: Flat, to: Flat, angle: F64 }
-
-// This is Rodrigues' formula.
-fn Crease.turn(self, spot: Spot) -> Spot {
-  origin = Vec3.of(@from, 0.0)
-  axis = Vec3.of(@to - @from, 0.0).normalize_or_zero()
-  arm = spot - origin
-  cos = @angle.cos()
-  origin + arm * cos + axis.cross(arm) * @angle.sin() + axis * (axis.dot(arm) * (1.0 - cos))
+pub fn middle_of(polygon: [Flat]) -> Flat {
+  vec2(polygon.sum(corner => corner.x), polygon.sum(corner => corner.y)) / F64(polygon.size)
 }
 
-// `creases` has the folds between each face and the first, nearest first.
-pub type Model { pub readonly faces: List<List<Flat>>, creases: Map<Int, List<Crease>> }
-
-// Folds the page along each dotted line that lies between two faces.
-pub fn fold(page: Str) -> Model {
-  faces = polygons(page, "faces")
-  dotted = lines(page, :dotted)
-  var creases = Map<Int, List<Crease>>(), waiting: List<(Int, List<Crease>)> = [(0, [])]
-  while waiting.pop() is some((face, earlier)) {
-    creases[face] = earlier
-    for (from, to) in sides(faces[face]) {
-      if not dotted.any(line => is_same_line(line, (from, to))) { continue }
-      next = faces.find_where(
-        other => sides(other).any(((a, b)) => touches(a, to) and touches(b, from))
-      ) else continue
-      are_sides = faces[face].size == 4 and faces[next].size == 4
-      angle = tau / (if are_sides { F64(faces.size - 2) } else { 4.0 })
-      if not creases.has(next) { waiting.push((next, [Crease { from, to, angle }] + earlier)) }
-    }
+// Returns the lowest and highest corners of an upright rectangle around the points.
+pub fn bounds(corners: [Flat]) -> (Flat, Flat) {
+  var low = corners[0], high = corners[0]
+  for corner in corners {
+    low = low.min(corner)
+    high = high.max(corner)
   }
 
-  Model { faces, creases }
+  (low, high)
 }
 
-pub fn Model.faces_at(self, point: Flat) -> List<Int> {
-  List
-    .filled_by(@faces.size, face => face)
-    .filter(face => depth_in(@faces[face], point) > -flat_slack)
-}
-
-// Returns where a point of the page ends up on the solid.
-pub fn Model.lift(self, point: Flat) -> Spot {
-  creases = @creases.get(@faces_at(point)[0]) else panic("the net isn't in one piece")
-  var spot = vec3(point.x, point.y, 0.0)
-  for crease in creases { spot = crease.turn(spot) }
-  spot
+// Returns a coordinate's row or column in a coarse grid, for finding what's nearby.
+pub fn slot(coordinate: F64) -> Int {
+  (coordinate / 8.0).floor().to_int() else panic("a coordinate isn't finite")
 }

@@ -15,3 +15,19 @@ pub fn Sample.solid(self) -> Solid {
     :prism(sides, width, height) => :prism(sides, width, height)
   }
 }
+
+pub type LargeLength = Int where 1 <= it <= 40
+pub type ManySides = Int where 3 <= it <= 56
+pub type NarrowWidth = Int where 1 <= it <= 4
+
+// A solid that may be too large for its paper, or have too many sides for tabs.
+pub type LargeSample =
+  | box(LargeLength, LargeLength, LargeLength)
+  | prism(ManySides, NarrowWidth, LargeLength)
+
+pub fn LargeSample.solid(self) -> Solid {
+  match self {
+    :box(width, depth, height) => :box(width, depth, height)
+    :prism(sides, width, height) => :prism(sides, width, height)
+  }
+}

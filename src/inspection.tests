@@ -1,9 +1,10 @@
 // Checks the rules in NOTES.md on finished pages, as someone with scissors would. Like printout,
 // this calls none of the program's code.
 import graph
-import vectors { vec2 }
 import ./folding { Places, meets }
-import ./printout { Flat, Line, between, depth_in, group, polygons, sides, slot, strokes, touches }
+import ./printout {
+  Disk, Flat, Line, between, depth_in, group, polygons, sides, slot, strokes, touches,
+}
 
 pub fn check_all(sheet: Str, key: Str) {
   check_guide_lines(sheet)
@@ -132,7 +133,7 @@ pub fn check_snake(sheet: Str, key: Str) {
   }
 
   walls = strokes(sheet, "walls")
-  expect strokes(key, "walls") == walls
+  expect strokes(key, "walls") == walls and polygons(key, "faces") == polygons(sheet, "faces")
 
   var walls_by_square = Map<(Int, Int), List<Int>>()
   for id, wall in walls {
@@ -161,25 +162,36 @@ pub fn check_snake(sheet: Str, key: Str) {
   }
 }
 
-pub fn check_letters(page: Str) {
-  disks = group(page, "letters")
-  names = between(disks, "<text", "</text>").map(element => between(element, ">", "<")[0])
-  xs = between(disks, "cx='", "'").map(text => printout.number(text))
-  ys = between(disks, "cy='", "'").map(text => printout.number(text))
-  pointers = between(group(page, "pointers"), " d='", "'").map(text => printout.points(text))
-  faces = polygons(page, "faces")
-  for at, pointer in pointers {
-    expect pointer[1] == vec2(xs[at], ys[at])
-    expect faces.all(face => depth_in(face, pointer[1]) < -2.8)
-    expect pointers[..at].all(other => (other[1] - pointer[1]).length() > 5.6)
+// Returns A to Z, and then AA to ZZ.
+fn letters_in_order() -> List<Text> {
+  alphabet = "ABCDEFGHIJKLMNOPQRSTUVWXYZ".char_list().map(letter => "{letter}")
+  alphabet + alphabet.flat_map(first => alphabet.map(second => first + second))
+}
+
+// Follows the one pointer that starts at a door, and reads the disk at its other end.
+fn letter_at(door: Flat, pointers: [List<Flat>], disks: [Disk]) -> Text {
+  [pointer] = pointers.filter(line => line[0] == door) else panic("a door needs one pointer")
+  [disk] = disks.filter(other => other.center == pointer[1]) else panic("a pointer needs one disk")
+  disk.letter
+}
+
+// `radius` is the size that the letters' disks should have.
+pub fn check_letters(key: Str, radius: F64 = 2.8) {
+  disks = printout.disks(key)
+  faces = polygons(key, "faces")
+  paper = printout.paper_size(key)
+  for at, disk in disks {
+    expect disk.radius == radius and is_clear_of_margins(disk.center, radius, paper)
+    expect faces.all(face => depth_in(face, disk.center) < -radius)
+    expect disks[..at].all(other => (other.center - disk.center).length() > 2.0 * radius)
   }
 
-  snake = snake_strokes(page)
+  pointers = between(group(key, "pointers"), " d='", "'").map(text => printout.points(text))
+  snake = snake_strokes(key)
   breaks = snake.size - 1
-  expect breaks > 0 and names.size == 2 * breaks and Set.of(names).size == breaks
-  for at in 0..breaks {
-    expect snake[at].last() == pointers[2 * at][0]
-    expect snake[at + 1][0] == pointers[2 * at + 1][0]
-    expect names[2 * at] == names[2 * at + 1]
+  expect breaks > 0 and disks.size == 2 * breaks and pointers.size == 2 * breaks
+  for at, letter in letters_in_order()[..breaks] {
+    expect letter_at(snake[at][snake[at].size - 1], pointers, disks) == letter
+    expect letter_at(snake[at + 1][0], pointers, disks) == letter
   }
 }

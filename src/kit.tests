@@ -1,7 +1,7 @@
 // These check the rules in NOTES.md on the finished pages.
 import vectors { vec2 }
 import ./inspection
-import ./printout { Flat, group, strokes }
+import ./printout { Flat, strokes }
 import ./samples { LargeSample, Sample }
 
 fn kit_for(sample: Sample, paper: Paper, seed: u64) -> Kit {
@@ -126,7 +126,8 @@ test "another seed gives another maze" {
     != strokes(kit_for(:box(4, 4, 4), :a4, 2).sheet, "walls")
 }
 
+// Its route weaves less now, so its letters fit at full size. key.tests has some that don't.
 test "a key that once ran out of room has all of its letters" {
-  page = make(Recipe { solid: :prism(48, 2, 22), paper: :a4, seed: 4 }).key
-  expect group(page, "letters").count("<text") == 2 * (strokes(page, "snake").size - 1)
+  set_time_limit(120s)
+  inspect(Recipe { solid: :prism(48, 2, 22), paper: :a4, seed: 4 })
 }

@@ -1,5 +1,11 @@
 import ./samples { Sample }
 
+// Returns a layout on A4 whose net is stretched to within `border` of the margins.
+pub fn cramped(solid: Solid, border: F64) -> Layout {
+  stretched = arrange(solid, :a4).net.fitted(Paper.a4.drawing_area().shrunk(border))
+  Layout { paper: :a4, net: stretched, tabs: tabs.place(stretched, border) }
+}
+
 test "a cube on A4 is 6 cm wide" {
   expect (arrange(:box(6, 6, 6), :a4).net.cell_size() - 10.0).abs() < 1e-9
 }

@@ -18,8 +18,21 @@ pub fn name(crossing: Int) -> Text {
   if crossing < 26 { last } else { name(crossing / 26 - 1) + last }
 }
 
+// The labels come in pairs, for the exit and the entrance of each crossing in turn.
+pub spec fn mark_in_order(labels: [Label], crossings: [Crossing]) -> Bool {
+  labels.size == 2 * crossings.size and every at, doors in crossings {
+    marks(labels[2 * at], at, doors.exit) and marks(labels[2 * at + 1], at, doors.entrance)
+  }
+}
+
+spec fn marks(label: Label, crossing: Int, door: Segment) -> Bool {
+  label.crossing == crossing and identical(label.door, door.middle())
+}
+
 // Returns two labels for each crossing. They're inside `area`, off the faces and off each other.
 pub fn place(crossings: [Crossing], faces: [List<Point>], area: Bounds) -> List<Label> {
+  claim mark_in_order(result, crossings)
+
   var radius = full_radius
   loop {
     if place_at_size(crossings, faces, area, radius) is some(labels) { return labels }
@@ -33,6 +46,8 @@ fn place_at_size(
   area: Bounds,
   radius: F64,
 ) -> List<Label>? {
+  claim if result is some(labels) { mark_in_order(labels, crossings) }
+
   var space = Space {
     radius,
     centers: area.shrunk(radius),
@@ -40,16 +55,20 @@ fn place_at_size(
   }
 
   for crossing, doors in crossings {
-    for door in [doors.exit, doors.entrance] {
-      center = try space.nearest_spot(door)
-      space.labels.push(Label { crossing, door: door.middle(), center, radius })
-    }
+    invariant mark_in_order(space.labels, crossings[..crossing])
+
+    space.labels.push(try space.label_for(crossing, doors.exit))
+    space.labels.push(try space.label_for(crossing, doors.entrance))
   }
 
   space.labels
 }
 
 type Space { radius: F64, centers: Bounds, faces: List<List<Segment>>, labels: List<Label> = [] }
+
+fn Space.label_for(self, crossing: Int, door: Segment) -> Label? {
+  Label { crossing, door: door.middle(), center: try @nearest_spot(door), radius: @radius }
+}
 
 fn Space.is_free(self, center: Point) -> Bool {
   gap = 0.3 * @radius

@@ -92,6 +92,25 @@ pub fn paper_size(page: Str) -> Flat {
   size
 }
 
+pub data Disk { center: Flat, radius: F64, letter: Text }
+
+// Returns a key's disks, each with the letter that's written on it.
+pub fn disks(key: Str) -> List<Disk> {
+  lettering = group(key, "letters")
+  expect lettering.count("<text") == lettering.count("<circle")
+  between(lettering, "<circle", "</text>").map(tags => {
+    center = vec2(measure(tags, "cx"), measure(tags, "cy"))
+    radius = measure(tags, "r")
+    expect (vec2(measure(tags, "x"), measure(tags, "y")) - center).length() < 0.6 * radius
+    expect 0.9 * radius < measure(tags, "font-size") < 1.5 * radius
+    Disk { center, radius, letter: tags.cut_last('>').1 else panic("a disk has no letter") }
+  })
+}
+
+fn measure(tag: Str, name: Str) -> F64 {
+  number(attribute(tag, name) else panic("a measure is missing"))
+}
+
 pub fn picture_position(page: Str, id: Str) -> Flat {
   points(between(group(page, id), "matrix(", ")")[0])[2]
 }

@@ -1,7 +1,8 @@
 // Checks the rules in NOTES.md on finished pages, as someone with scissors would. Like printout,
 // this calls none of the program's code.
 import graph
-import ./folding { Places, meets }
+import vectors { vec2 }
+import ./folding { Places, Spot, meets }
 import ./printout {
   Disk, Flat, Line, between, depth_in, group, polygons, sides, slot, strokes, touches,
 }
@@ -9,7 +10,9 @@ import ./printout {
 pub fn check_all(sheet: Str, key: Str) {
   check_guide_lines(sheet)
   check_seams(sheet)
+  check_tab_shapes(sheet)
   check_overlaps(sheet)
+  check_widths(sheet)
   check_walls_at_edges(sheet)
   check_one_route(sheet)
   check_snake(sheet, key)
@@ -52,6 +55,44 @@ pub fn check_seams(page: Str) {
   expect 2 * tab_bases.size == cut_edges
 }
 
+// Each tab is deep enough to cut out, and lies flat behind the face that it's glued to.
+pub fn check_tab_shapes(sheet: Str) {
+  model = folding.fold(sheet)
+  var edges = List<(Spot, Int, Line)>()
+  for face, outline in model.faces {
+    for edge in sides(outline) { edges.push((model.lift((edge.0 + edge.1) / 2), face, edge)) }
+  }
+
+  for tab in polygons(sheet, "tabs") {
+    base = model.lift((tab[0] + tab[3]) / 2)
+    [(_, face, (from, to))] = edges.filter(((middle, _, edge)) => {
+      meets(middle, base) and not printout.is_same_line(edge, (tab[0], tab[3]))
+    }) else panic("a tab needs one edge to be glued to")
+
+    along = (tab[3] - tab[0]).normalize_or_zero()
+    back = (from - to).normalize_or_zero()
+    for corner in tab[1..3] {
+      depth = (corner - tab[0]).cross(along)
+      glued = to + back * along.dot(corner - tab[0]) - back.perpendicular() * depth
+      expect depth > 1.0 - printout.flat_slack
+      expect depth_in(model.faces[face], glued) > 0.0
+    }
+  }
+}
+
+// Cells are at least 2 mm along an edge, the walls' ink can't close a passage, and a guide line
+// that crosses one is thinner than a wall.
+pub fn check_widths(sheet: Str) {
+  model = folding.fold(sheet)
+  ink = printout.stroke_width(sheet, "walls")
+  for id in ["cuts", "folds"] { expect printout.stroke_width(sheet, id) < ink }
+  for (from, to) in printout.lines(sheet, :dark) {
+    length = (to - from).length()
+    expect length > 2.0 * ink
+    if model.is_on_edge((from + to) / 2) { expect length > 2.0 - printout.flat_slack }
+  }
+}
+
 // The top margin has the heading in it.
 fn is_clear_of_margins(center: Flat, radius: F64, paper: Flat) -> Bool {
   margin = 6.99 + radius
@@ -63,10 +104,38 @@ pub fn check_overlaps(page: Str) {
   pieces = polygons(page, "faces") + polygons(page, "tabs")
   for (from, to) in pieces.flat_map(piece => sides(piece)) {
     expect is_clear_of_margins(from, 0.0, paper)
-    for step in 0..10 {
-      expect pieces.all(piece => depth_in(piece, from.mix(to, F64(step) / 10.0)) < 0.02)
-    }
+    expect not pieces.any(piece => enters(from, to, piece))
   }
+
+  // This finds a piece that's drawn twice, or inside out.
+  for piece in pieces {
+    middle = printout.middle_of(piece)
+    expect pieces.count(other => depth_in(other, middle) > 0.0) == 1
+  }
+}
+
+// Returns whether any part of a line is deeper in a convex piece than rounding could put it. Each
+// side of the piece trims off what's outside it.
+fn enters(from: Flat, to: Flat, piece: [Flat]) -> Bool {
+  var first = 0.0, last = 1.0
+  for at, corner in piece {
+    along = (piece[(at + 1) % piece.size] - corner).normalize_or_zero()
+    start = along.cross(from - corner) - 0.02
+    end = along.cross(to - corner) - 0.02
+    if start < 0.0 and end < 0.0 { return false }
+    if start < 0.0 { first = max(first, start / (start - end)) }
+    if end < 0.0 { last = min(last, start / (start - end)) }
+  }
+
+  first <= last
+}
+
+test "a line enters a piece even if it only clips a corner" {
+  square = [vec2(0.0, 0.0), vec2(9.0, 0.0), vec2(9.0, 9.0), vec2(0.0, 9.0)]
+  expect enters(vec2(-50.0, 50.1), vec2(70.1, -70.0), square)
+  expect enters(vec2(1.0, 1.0), vec2(2.0, 2.0), square)
+  expect not enters(vec2(-50.0, 50.0), vec2(70.0, -70.0), square)
+  expect not enters(vec2(0.0, 0.0), vec2(9.0, 0.0), square)
 }
 
 pub fn check_walls_at_edges(page: Str) {

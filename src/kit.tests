@@ -48,6 +48,12 @@ test "no outline enters another face or tab, or leaves the page" (sample: Sample
   inspection.check_overlaps(kit_for(sample, paper, 0).sheet)
 }
 
+test "tabs can be glued, and passages can be seen" (sample: Sample, paper: Paper, seed: u64) {
+  page = kit_for(sample, paper, seed).sheet
+  inspection.check_tab_shapes(page)
+  inspection.check_widths(page)
+}
+
 test "a wall on an edge meets a wall, so a passage meets a passage" (
   sample: Sample,
   paper: Paper,

@@ -11,6 +11,7 @@ pub type Maze {
   pub readonly finish: Int,
   pub readonly route: List<Int>,
 }
+  claim surface.cover(@solid) returns _ and identical(@cells, surface.cover(@solid))
   claim is_route(@passages, @route, @finish)
   claim only_joins_neighbors(@passages, @cells)
   claim every face in 0..@solid.side_count() + 2 { visits(@cells, @route, face) }

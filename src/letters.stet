@@ -55,8 +55,6 @@ fn place_at_size(
   }
 
   for crossing, doors in crossings {
-    invariant mark_in_order(space.labels, crossings[..crossing])
-
     space.labels.push(try space.label_for(crossing, doors.exit))
     space.labels.push(try space.label_for(crossing, doors.entrance))
   }

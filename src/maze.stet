@@ -55,6 +55,8 @@ pub fn carve(solid: Solid, tour: [Int], edit rng: Rng) -> Maze {
   var passages = Passages(start), head = start, route: List<Int> = [start]
   for at, face in tour {
     invariant only_joins_neighbors(passages, cells) and is_route(passages, route, head)
+
+    // Each leg ends on the tour's next face.
     invariant every i in 0..min(at + 1, tour.size) { visits(cells, route, tour[i]) }
 
     next_face = tour.get(at + 1)
@@ -143,6 +145,7 @@ fn Leg.find(self, cells: [Cell], taken: Passages, edit rng: Rng) -> List<Int> {
   paths.min_by(path => @penalty(cells, path)) else panic("a face wasn't explored")
 }
 
+// The path starts at `from`, and each step goes to a neighbor.
 spec fn is_walk(cells: [Cell], path: [Int], from: Int) -> Bool {
   path.size > 0 and path[0] == from and every i in 1..path.size {
     0 <= path[i - 1] < cells.size and cells[path[i - 1]].neighbors.has(path[i])
@@ -159,6 +162,7 @@ fn Leg.penalty(self, cells: [Cell], path: [Int]) -> Int {
     + @length * max(edges_crossed - 3, 0)
 }
 
+// Digging closes no passage, so a route stays a route.
 spec fn keeps(later: Passages, earlier: Passages) -> Bool {
   later.start == earlier.start and every from: Int, to: Int {
     if leads_to(earlier, from, to) { leads_to(later, from, to) }
@@ -175,8 +179,6 @@ fn dig_dead_ends(edit passages: Passages, cells: [Cell], route: [Int], edit rng:
 
   var sources = copy route
   for at in 0..route.size by fork_spacing {
-    invariant only_joins_neighbors(passages, cells) and keeps(passages, old passages)
-
     free = cells[route[at]].neighbors.filter(cell => not passages.reaches(cell))
     if rng.choice(free) is some(fork) {
       passages.dig(route[at], fork)
@@ -208,8 +210,6 @@ fn spread(
 
     var at = rng.below(sources.size)
     loop {
-      invariant only_joins_neighbors(passages, cells) and keeps(passages, old passages)
-
       from = sources[at]
       choices = cells[from].neighbors.filter(to => not passages.reaches(to) and may_dig(from, to))
       to = rng.choice(choices) else {

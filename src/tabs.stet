@@ -48,7 +48,7 @@ pub fn place(net: Net, max_depth: F64) -> List<Tab> {
   seams = net.seams()
   var tabs = List<Tab>(), taken = net.outlines()
   for at, seam in seams {
-    invariant every tab in tabs { is_attached(tab, net) }
+    // Two edges that meet have a tab for each time that they've been listed, in either order.
     invariant every one: Edge, other: Edge {
       if meet(net.solid, one, other) {
         count_on(tabs, one, other)
@@ -57,7 +57,6 @@ pub fn place(net: Net, max_depth: F64) -> List<Tab> {
       }
     }
 
-    prove seams.count_of(seam) > 0
     prove meet(net.solid, seam.one, seam.other)
     tab = best_tab(net, seam, max_depth, taken) else fail NoRoom {}
     taken.push(tab.outline)

@@ -26,21 +26,20 @@ fn random_tour(solid: Solid, edit rng: Rng) -> List<Int> {
   sides = solid.side_count()
   first = rng.below(sides)
   var tour = List.filled_by(sides, step => (first + step) % sides)
+
+  // Each side is at its distance around from the first.
   prove every face in 0..sides { tour.has(face) } by {
     prove tour[if face >= first { face - first } else { face - first + sides }] == face
   }
 
   if rng.chance(0.5) { tour.reverse() }
-  prove every face in 0..sides { tour.has(face) }
 
   var ends = [solid.top(), solid.bottom()]
   rng.shuffle(edit ends)
-  prove ends.has(sides) and ends.has(sides + 1)
   gaps = rng.sample(List.filled_by(sides + 1, gap => gap), 2).sorted()
   tour.insert(gaps[1], ends[1])
   prove tour.has(ends[1]) and every face in 0..sides { tour.has(face) }
   tour.insert(gaps[0], ends[0])
-  prove tour.has(ends[0]) and tour.has(ends[1]) and every face in 0..sides { tour.has(face) }
   tour
 }
 

@@ -9,12 +9,13 @@
 
 ## Rules that always hold
 1. Every passage that reaches a seam meets its continuation when I fold the sheet.
-2. There is exactly one route from the start to the finish.
+2. There is exactly one route from the start to the finish, and passages only join cells that touch.
 3. That route visits every face.
 4. Each cut seam has one glue tab, and no fold has any.
 5. No tab or face overlaps anything else on the sheet, and it all fits on my paper.
 6. The key shows the route of my sheet, and wherever it leaves a cut edge, the same letter shows
-   where it comes back.
+   where it comes back. The letters come in the order that the snake meets them.
+7. The sheet has a red line just where I should cut, and a dotted one just where I should fold.
 
 ## Other rules
 - A solid is refused if its cells would be under 2 mm along an edge, or if a seam has no room for a
@@ -26,5 +27,7 @@
 - Every cell can be reached, and there are no loops.
 - Cells are square, except on a prism's ends. Those have a slanted grid at each corner, or rings if
   there are more than six sides, and their passages can be about half as wide.
-- A tab goes on one of the solid's sides, unless its top or bottom has far more room.
+- A tab goes on one of the solid's sides, unless its top or bottom has far more room. It fits
+  behind the face that it's glued to.
+- Faces, tabs and letters keep 7 mm from the paper's edges, and 23 mm from its top.
 - The key's letters go A to Z, then AA, AB and so on. They shrink if the page is too crowded.

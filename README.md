@@ -24,22 +24,38 @@ The solid is as large as the paper allows, so `box 6 6 6` makes a 6 cm cube with
 cells make a harder maze. Open the sheet in a browser, and print it on thin card.
 
 ## What's proved
-- There is exactly one route from the start to the finish through the maze's passages. That
-  passages only join cells that touch is only tested.
-- Each edge of the solid pairs with one edge of another face, which has as many cells along it. A
-  wall that's open from one side is open from the other.
-- Unless a net is refused for lack of room, each seam that's found gets exactly one tab, on one of
-  its two edges. Finding the seams is only tested.
+These hold for every maze that the program makes, up to the point where it's drawn. That it does
+make one for a solid that fits, and doesn't refuse it or panic, is only tested.
+
+| Proved | Where the proof stops, and tests take over |
+|-|-|
+| There is exactly one route from the start to the finish through the maze's passages. | That the printed walls leave just those passages open. |
+| That route has a cell on every face of the solid. | Where each cell lies on its face. |
+| A passage only leads from one of the solid's cells to one of that cell's neighbors. | That cells which are listed as neighbors really touch. |
+| Each edge of the solid pairs with one edge of another face, which has as many cells along it. A wall that's open from one side is open from the other. | That the cells along the two edges line up. |
+| A net's seams have each pair of cut edges exactly once, and no fold. | That the edges which a net calls folds are the ones that lie together on the page. |
+| A layout is for the solid and the paper that were asked for. Each of its cut seams has exactly one tab, and no fold has any. Each tab's base is its edge, just where that layout's net has it. | A tab's shape, and that it overlaps nothing. |
+| Given the places where the route crosses a seam, the key gets two labels for each, at its exit and its entrance, numbered in that order. | Finding those places, turning the numbers into letters, and finding room for them. |
 
 ## What's checked on every run
-- The route visits every face.
-- A tab is only placed where it overlaps no face and no other tab.
+- A tab is only placed where a slightly deeper one would overlap no face and no other tab.
+- Every wall has a cell on both sides, and no passage is dug into a cell that's been reached
+  already. Otherwise the program panics, before it saves anything.
 
 ## What's only tested
-All of the geometry and drawing. The tests in src/kit.tests read the finished SVG of generated
-solids, and fold it in three dimensions with none of the program's code. They check that the solid
-closes, walls and passages meet at the seams, each seam has one tab, nothing overlaps or leaves the
-page, no cell is shut off, the key's snake solves the sheet, and its letters match.
+All of the geometry and drawing, and that every cell can be reached. src/inspection.tests reads the
+finished SVG with none of the program's code. It tells the sheet's lines apart by how they look,
+and folds it in three dimensions along the dotted ones. It checks that:
+- The red line goes around the outside, every hinge is dotted, and neither is anywhere else.
+- The solid closes, and each seam has one tab, which fits behind the face that it's glued to.
+- No face or tab overlaps another or enters the margins, and no cell or tab is too small.
+- Walls and passages meet at the seams, no cell is shut off, and there are no loops.
+- The key's snake solves the sheet, and goes over every face.
+- The key's letters match, and come in the order that the snake meets them.
+
+src/kit.tests runs that on generated solids on every paper, on prisms of up to 54 sides, and on the
+largest cube that fits on A0. No real key is known to be so crowded that its letters shrink, so
+src/key.tests checks those on a page with less room.
 
 ## The code
 src/kit.stet puts the steps together.

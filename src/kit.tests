@@ -27,6 +27,7 @@ test "both pages print at their true size on every paper" {
   pages = kit_for(:box(2, 3, 4), paper, 0)
   for page in [pages.sheet, pages.key] {
     expect printout.touches(printout.paper_size(page), size_of(paper))
+    expect printout.page_setup(page) == printout.paper_size(page)
   }
 }
 

@@ -96,6 +96,14 @@ pub fn paper_size(page: Str) -> Flat {
   size
 }
 
+// Returns the paper that a browser is told to fill, with no margins of its own.
+pub fn page_setup(page: Str) -> Flat? {
+  rule = try between(page, "<style>@page \{", "}</style>").first()
+  if not rule.contains("margin: 0;") { return none }
+  [width, height] = between(rule, "size: ", ";")[0].words().list() else return none
+  vec2(number(try width.strip_suffix("mm")), number(try height.strip_suffix("mm")))
+}
+
 pub data Disk { center: Flat, radius: F64, letter: Text }
 
 // Returns a key's disks, each with the letter that's written on it.

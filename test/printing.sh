@@ -16,8 +16,17 @@ if ! print_file hello.html; then
   exit 0
 fi
 
-"$PROGRAM" box 6 6 6 --seed 1
-print_file box-6-6-6-a4-seed1-sheet.svg
-pages=$(grep -a -c /MediaBox printed.pdf)
-echo "the sheet takes $pages pages"
-test "$pages" = 1
+# Takes a paper's name, width and height. A PDF gives each page's size in points.
+check() {
+  "$PROGRAM" box 6 6 6 --paper "$1" --seed 1
+  for page in sheet key; do
+    print_file "box-6-6-6-$1-seed1-$page.svg"
+    sizes=$(grep -a /MediaBox printed.pdf | awk '{ printf "%.0f %.0f\n", $4 * 25.4 / 72, $5 * 25.4 / 72 }')
+    echo "the $1 $page prints on pages of:" $sizes
+    test "$sizes" = "$2 $3"
+  done
+}
+
+check a4 210 297
+check letter 216 279
+check a0 841 1189

@@ -39,14 +39,20 @@ pub fn page(paper: Paper, title: Str, captions: [Str], drawing: Html) -> Text {
   width = "{paper.width}mm"
   height = "{paper.height}mm"
   view = "0,0 {pair(vec2(paper.width, paper.height))}"
-  file: Html = """
-    <svg xmlns='http://www.w3.org/2000/svg' width='{width}' height='{height}' viewBox='{view}'
-      font-family='Helvetica, Arial, sans-serif' stroke-linecap='round' stroke-linejoin='round'>
+  body: Html = """
     <rect width='100%' height='100%' fill='white'/>
     <g id='heading' fill='{ink}'>{heading}</g>
     {drawing}
+    """
+
+  // Without the style, a browser adds margins, and shrinks the page or splits it in two. An Html
+  // can't have a style inside an svg, so this part is plain text, with only numbers put into it.
+  """
+    <svg xmlns='http://www.w3.org/2000/svg' width='{width}' height='{height}' viewBox='{view}'
+      font-family='Helvetica, Arial, sans-serif' stroke-linecap='round' stroke-linejoin='round'>
+    <style>@page \{ size: {width} {height}; margin: 0; }</style>
+    {body.xml()}
     </svg>
 
     """
-  file.xml()
 }

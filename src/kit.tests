@@ -138,3 +138,15 @@ test "a key that once ran out of room has all of its letters" {
   set_time_limit(120s)
   inspect(Recipe { solid: :prism(48, 2, 22), paper: :a4, seed: 4 })
 }
+
+test "a wall shows beside the red line when the cells are 2 mm wide" {
+  layers = printout.layers(make(Recipe { solid: :box(30, 30, 30), paper: :a4, seed: 4 }).sheet)
+  red = layers.first_where(layer => layer.pen == :red) else panic("there's no red line")
+
+  // The net's left edge is cut, and lies 15 mm from the paper's.
+  walls = layers.first_where(layer => {
+    layer.pen == :dark and layer.lines.any(((from, to)) => from.x == 15.0 and to.x == 15.0)
+  }) else panic("the left edge has no walls")
+
+  expect walls.width - red.width >= 0.4
+}

@@ -68,21 +68,31 @@ fn pen_of(tag: Str) -> Pen? {
   if red > 180 { :red } else if red <= 90 { :dark } else { none }
 }
 
-// Returns a sheet's straight lines in one pen. They're told apart by their looks and not by their
+// Straight lines that are painted together.
+pub data Layer { pen: Pen, width: F64, lines: List<Line> }
+
+// Returns a sheet's layers, from the bottom up. They're told apart by their looks and not by their
 // ids, and one that's drawn before a face or a tab doesn't count, since that may paint over it.
-pub fn lines(sheet: Str, pen: Pen) -> List<Line> {
-  layers = sheet.split_text("<polygon").list()
+pub fn layers(sheet: Str) -> List<Layer> {
+  pieces = sheet.split_text("<polygon").list()
+  between(pieces[pieces.size - 1], "<path", ">").filter_map(tag => layer_of(tag))
+}
+
+fn layer_of(tag: Str) -> Layer? {
+  path = attribute(tag, "d") else panic("a path has no shape")
+  pen = try pen_of(tag)
+  if not path.contains(" L") { return none }
   var found = List<Line>()
-  for tag in between(layers[layers.size - 1], "<path", ">") {
-    path = attribute(tag, "d") else panic("a path has no shape")
-    if pen_of(tag) != pen or not path.contains(" L") { continue }
-    for stroke in path.trim_prefix("M").split('M') {
-      [from, to] = points(stroke) else panic("a line isn't straight")
-      found.push((from, to))
-    }
+  for stroke in path.trim_prefix("M").split('M') {
+    [from, to] = points(stroke) else panic("a line isn't straight")
+    found.push((from, to))
   }
 
-  found
+  Layer { pen, width: measure(tag, "stroke-width"), lines: found }
+}
+
+pub fn lines(sheet: Str, pen: Pen) -> List<Line> {
+  layers(sheet).filter(layer => layer.pen == pen).flat_map(layer => layer.lines)
 }
 
 // Returns the paper's size in millimeters, which have to be the drawing's unit too.

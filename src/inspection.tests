@@ -80,16 +80,23 @@ pub fn check_tab_shapes(sheet: Str) {
   }
 }
 
-// Cells are at least 2 mm along an edge, the walls' ink can't close a passage, and a guide line
-// that crosses one is thinner than a wall.
+// Cells are at least 2 mm along an edge, and the walls' ink can't close a passage. Every edge has a
+// guide line, so a wall there has to show by 0.2 mm on each side of one.
 pub fn check_widths(sheet: Str) {
   model = folding.fold(sheet)
-  ink = printout.stroke_width(sheet, "walls")
-  for id in ["cuts", "folds"] { expect printout.stroke_width(sheet, id) < ink }
-  for (from, to) in printout.lines(sheet, :dark) {
-    length = (to - from).length()
-    expect length > 2.0 * ink
-    if model.is_on_edge((from + to) / 2) { expect length > 2.0 - printout.flat_slack }
+  layers = printout.layers(sheet)
+  guide = layers.filter(layer => layer.pen != :dark).map(layer => layer.width).max()
+    else panic("there are no guide lines")
+  for walls in layers.filter(layer => layer.pen == :dark) {
+    expect walls.width > guide
+    for (from, to) in walls.lines {
+      length = (to - from).length()
+      expect length > 2.0 * walls.width
+      if model.is_on_edge((from + to) / 2) {
+        expect length > 2.0 - printout.flat_slack
+        expect (walls.width - guide) / 2.0 >= 0.2
+      }
+    }
   }
 }
 

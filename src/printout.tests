@@ -37,10 +37,6 @@ pub fn strokes(page: Str, id: Str) -> List<List<Flat>> {
   between(page, "<path id='{id}' d='M", "'")[0].split('M').map(text => points(text))
 }
 
-pub fn stroke_width(page: Str, id: Str) -> F64 {
-  measure(between(page, "<path id='{id}'", ">")[0], "stroke-width")
-}
-
 pub type Line = (Flat, Flat)
 pub type Pen = red | dotted | dark
 

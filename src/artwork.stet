@@ -25,20 +25,31 @@ fn tint(face: Int, sides: Int) -> Int {
   if face == sides - 1 and face % 3 == 0 { 1 } else { face % 3 }
 }
 
-// A wall on an edge of the solid is drawn on both faces, since each keeps half of it.
+// In millimeters. A wall on an edge of the solid has to show on both sides of a guide line.
+const min_edge_wall_width = 0.7
+
+// A wall on an edge is drawn on both faces, since each keeps half of it.
 pub fn walls(maze: Maze, net: Net, color: Str) -> Html {
-  var lines = List<Segment>()
+  var inner = List<Segment>(), on_edges = List<Segment>()
   for id, cell in maze.cells {
     for neighbor in cell.neighbors {
-      is_drawn_already = neighbor < id and maze.cells[neighbor].face == cell.face
-      if not is_drawn_already and not maze.passages.is_open(id, neighbor) {
-        lines.push(wall_line(maze, net, id, neighbor))
+      if maze.passages.is_open(id, neighbor) { continue }
+      if maze.cells[neighbor].face != cell.face {
+        on_edges.push(wall_line(maze, net, id, neighbor))
+      } else if id < neighbor {
+        inner.push(wall_line(maze, net, id, neighbor))
       }
     }
   }
 
-  width = svg.number(min(0.12 * net.cell_size(), 2.0))
-  "<path id='walls' d='{svg.lines(lines)}' fill='none' stroke='{color}' stroke-width='{width}'/>"
+  width = min(0.12 * net.cell_size(), 2.0)
+  """
+    <g id='walls' fill='none'>
+    <path d='{svg.lines(inner)}' stroke='{color}' stroke-width='{svg.number(width)}'/>
+    <path d='{svg.lines(on_edges)}' stroke='{color}'
+      stroke-width='{svg.number(max(width, min_edge_wall_width))}'/>
+    </g>
+    """
 }
 
 // Returns where a cell's wall with a neighbor is on the page, whether it's open or closed.

@@ -208,8 +208,8 @@ pub fn check_snake(sheet: Str, key: Str) {
     expect printout.picture_position(sheet, id) == printout.picture_position(key, id)
   }
 
-  walls = strokes(sheet, "walls")
-  expect strokes(key, "walls") == walls and polygons(key, "faces") == polygons(sheet, "faces")
+  walls = printout.walls(sheet)
+  expect printout.walls(key) == walls and polygons(key, "faces") == polygons(sheet, "faces")
 
   var walls_by_square = Map<(Int, Int), List<Int>>()
   for id, wall in walls {

@@ -1,7 +1,7 @@
 // These check the rules in NOTES.md on the finished pages.
 import vectors { vec2 }
 import ./inspection
-import ./printout { Flat, strokes }
+import ./printout { Flat }
 import ./samples { LargeSample, Sample }
 
 fn kit_for(sample: Sample, paper: Paper, seed: u64) -> Kit {
@@ -129,8 +129,8 @@ test "every rule holds on the largest, longest and flattest solids" {
 }
 
 test "another seed gives another maze" {
-  expect strokes(kit_for(:box(4, 4, 4), :a4, 1).sheet, "walls")
-    != strokes(kit_for(:box(4, 4, 4), :a4, 2).sheet, "walls")
+  expect printout.walls(kit_for(:box(4, 4, 4), :a4, 1).sheet)
+    != printout.walls(kit_for(:box(4, 4, 4), :a4, 2).sheet)
 }
 
 // Its route weaves less now, so its letters fit at full size. key.tests has some that don't.

@@ -37,6 +37,12 @@ pub fn strokes(page: Str, id: Str) -> List<List<Flat>> {
   between(page, "<path id='{id}' d='M", "'")[0].split('M').map(text => points(text))
 }
 
+// Returns the two ends of each wall, on a sheet or a key.
+pub fn walls(page: Str) -> List<List<Flat>> {
+  between(group(page, "walls"), " d='M", "'")
+    .flat_map(path => path.split('M').map(text => points(text)))
+}
+
 pub type Line = (Flat, Flat)
 pub type Pen = red | dotted | dark
 

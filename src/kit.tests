@@ -150,3 +150,13 @@ test "a wall shows beside the red line when the cells are 2 mm wide" {
 
   expect walls.width - red.width >= 0.4
 }
+
+test "a hinge that's walled from end to end is still dotted" {
+  sheet = make(Recipe { solid: :box(6, 6, 6), paper: :a4, seed: 4 }).sheet
+  on_hinge = vec2(100.0, 96.5)
+  top = printout.layers(sheet).last_where(layer => {
+    layer.lines.any(line => printout.distance_to(line, on_hinge) < printout.flat_slack)
+  })
+
+  expect top?.pen == :dotted
+}

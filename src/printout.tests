@@ -51,6 +51,12 @@ pub fn is_same_line(one: Line, other: Line) -> Bool {
     or (touches(one.0, other.1) and touches(one.1, other.0))
 }
 
+pub fn distance_to(line: Line, point: Flat) -> F64 {
+  (from, to) = line
+  share = (point - from).dot(to - from) / (to - from).dot(to - from)
+  (from.mix(to, share.clamp(0.0, 1.0)) - point).length()
+}
+
 pub fn attribute(tag: Str, name: Str) -> Text? {
   rest = try tag.cut_text(" {name}='").1
   rest.cut('\'').0

@@ -99,8 +99,14 @@ fn layer_of(tag: Str) -> Layer? {
   Layer { pen, width: measure(tag, "stroke-width"), lines: found }
 }
 
+// A guide line under the walls doesn't count, since any edge may have a wall that hides it.
 pub fn lines(sheet: Str, pen: Pen) -> List<Line> {
-  layers(sheet).filter(layer => layer.pen == pen).flat_map(layer => layer.lines)
+  var found = List<Line>()
+  for layer in layers(sheet) {
+    if layer.pen == pen { found.extend(layer.lines) } else if layer.pen == :dark { found.clear() }
+  }
+
+  found
 }
 
 // Returns the paper's size in millimeters, which have to be the drawing's unit too.

@@ -16,16 +16,17 @@ pub fn draw(maze: Maze, layout: Layout, name: Str) -> Text {
   net = layout.net
   guides = guides_for(layout)
 
-  // The guides run across open passages too, so they're far too thin to be taken for walls.
+  // The guides go over the walls, which would hide them. They run across open passages too, so
+  // they're far thinner than the walls beside them.
   drawing: Html = """
     {artwork.faces(net)}
     <g id='tabs'>
     {layout.tabs.map(tab => svg.polygon(tab.outline, "#e2e5e8"))}</g>
     <g id='tab-labels' fill='#78828c' font-size='10' text-anchor='middle'>
     {layout.tabs.filter_map(tab => glue_label(tab))}</g>
+    {artwork.walls(maze, net, svg.ink)}
     <path id='folds' d='{svg.lines(guides.folds)}' fill='none' stroke='#8794a1' stroke-width='.2'
       stroke-dasharray='.3 .9'/>
-    {artwork.walls(maze, net, svg.ink)}
     <path id='cuts' d='{svg.lines(guides.cuts)}' fill='none' stroke='#e03131' stroke-width='.2'/>
     {artwork.coiled_snake(maze, net)}
     {artwork.apple(maze, net)}

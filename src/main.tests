@@ -1,5 +1,5 @@
 // These tests run the real main on a simulated machine.
-import server/scenarios { CommandResult, read_file, run_command }
+import server/scenarios { CommandResult, read_file, run_command, start_command }
 
 fn with_tool(scene: fn()) {
   scenarios.run(main, autostart: false, files: [("notes", "hi")], scene)
@@ -48,5 +48,15 @@ test "says why it can't make a maze" with scenarios {
   )
   with_tool(() => {
     expect run_command(arguments) == CommandResult { exit_code, stderr: "mazebox: {message}\n" }
+  })
+}
+
+test "both pages are saved even if nobody reads the output" with scenarios {
+  with_tool(() => {
+    command = start_command("box 2 2 2 --seed 1")
+    command.close_output()
+    expect command.wait_for_exit(10s) == 141
+    expect read_file("box-2-2-2-a4-seed1-sheet.svg") is not none
+    expect read_file("box-2-2-2-a4-seed1-key.svg") is not none
   })
 }

@@ -21,6 +21,9 @@ Options is cli.Cli {
 const fresh_seeds = 1_000_000
 
 fn run(recipe: Recipe, folder: Path) {
+  // A print ends the program if the pipe is closed, so it has to wait until everything's saved.
+  claim before io.save { Console.print never called }
+
   made = kit.make(recipe)
   io.make_folders(folder)
   save(folder, "{recipe.file_stem()}-sheet.svg", made.sheet)

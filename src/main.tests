@@ -60,3 +60,13 @@ test "both pages are saved even if nobody reads the output" with scenarios {
     expect read_file("box-2-2-2-a4-seed1-key.svg") is not none
   })
 }
+
+test "whatever stops a run, a sheet is never left without its key" with scenarios {
+  with_tool(() => {
+    _ = simulate(() => run_command("box 1 1 1 --seed 1"))
+    if read_file("box-1-1-1-a4-seed1-sheet.svg") is some(sheet) {
+      expect sheet.ends_with("</svg>\n")
+      expect saved("box-1-1-1-a4-seed1-key.svg").ends_with("</svg>\n")
+    }
+  })
+}

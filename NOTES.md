@@ -22,7 +22,7 @@
   tab 1 mm deep. The second also rules out prisms with more than about 50 sides, on any paper.
 - The exit code is 2 for a wrong command line or a refused solid, and 1 if saving fails.
 - A file's name has the solid, the paper and the seed, as in box-6-6-6-a4-seed12-key.svg, so a run
-  only replaces the files of the same maze. The sheet is saved first.
+  only replaces the files of the same maze. The key is saved first, so no sheet is left without one.
 - The route crosses at least one cut seam, and may come back to a face that it has left.
 - Every cell can be reached, and there are no loops.
 - Cells are square, except on a prism's ends. Those have a slanted grid at each corner, or rings if

@@ -25,18 +25,19 @@ fn run(recipe: Recipe, folder: Path) {
   claim before io.save { Console.print never called }
 
   made = kit.make(recipe)
+  sheet_path: Path = "{folder}/{recipe.file_stem()}-sheet.svg"
+  key_path: Path = "{folder}/{recipe.file_stem()}-key.svg"
   io.make_folders(folder)
-  save(folder, "{recipe.file_stem()}-sheet.svg", made.sheet)
-  save(folder, "{recipe.file_stem()}-key.svg", made.key)
+
+  // The key goes first, so that a run that's cut short can't leave a maze with no answer.
+  io.save(key_path, made.key)
+  io.save(sheet_path, made.sheet)
+
+  Console.print("Saved {sheet_path}")
+  Console.print("Saved {key_path}")
   Console.print(
     "The cells are {made.cell_size.to_fixed(1)} mm wide, and the route takes {made.route_cells} of them."
   )
-}
-
-fn save(folder: Path, name: Str, contents: Str) {
-  path: Path = "{folder}/{name}"
-  io.save(path, contents)
-  Console.print("Saved {path}")
 }
 
 fn main() -> u8 {

@@ -160,3 +160,8 @@ test "a hinge that's walled from end to end is still dotted" {
 
   expect top?.pen == :dotted
 }
+
+test "a route that could reach every face by folds alone still crosses a seam" {
+  key = make(Recipe { solid: :prism(3, 4, 4), paper: :a4, seed: 32056 }).key
+  expect printout.strokes(key, "snake").size > 1
+}

@@ -2,7 +2,8 @@
 import random
 import ./key
 import ./layout { Paper }
-import ./maze
+import ./maze { Maze }
+import ./net { Net }
 import ./sheet
 import ./solid { Solid }
 import ./tour
@@ -15,15 +16,32 @@ pub data Kit { sheet: Text, key: Text, cell_size: F64, route_cells: Int }
 
 pub fn make(recipe: Recipe) -> Kit {
   page = layout.arrange(recipe.solid, recipe.paper)
-  var rng = random.new(recipe.seed)
-  faces = tour.plan(page.net, edit rng)
-  carved = maze.carve(page.net.solid, faces, edit rng)
+  carved = maze_for(page.net, recipe.seed)
   Kit {
     sheet: sheet.draw(carved, page, recipe.title()),
     key: key.draw(carved, page, recipe.title()),
     cell_size: page.net.cell_size(),
     route_cells: carved.route.size,
   }
+}
+
+fn maze_for(net: Net, seed: u64) -> Maze {
+  claim result.solid == net.solid and crosses_a_seam(result, net)
+
+  var rng = random.new(seed)
+  faces = tour.plan(net, edit rng)
+  maze.carve(net.solid, faces, edit rng)
+}
+
+// If it doesn't, the maze can be solved without folding it.
+fn crosses_a_seam(carved: Maze, net: Net) -> Bool {
+  for at in 1..carved.route.size {
+    from = carved.cells[carved.route[at - 1]]
+    to = carved.cells[carved.route[at]]
+    if net.is_cut(from.face, to.face) { return true }
+  }
+
+  false
 }
 
 fn Recipe.title(self) -> Text { "{solid_words(@solid)}, {@paper.name}, seed {@seed}" }

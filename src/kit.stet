@@ -29,8 +29,13 @@ fn maze_for(net: Net, seed: u64) -> Maze {
   claim result.solid == net.solid and crosses_a_seam(result, net)
 
   var rng = random.new(seed)
-  faces = tour.plan(net, edit rng)
-  maze.carve(net.solid, faces, edit rng)
+  loop {
+    faces = tour.plan(net, edit rng)
+    carved = maze.carve(net.solid, faces, edit rng)
+
+    // Very rarely, a route gets around all of its tour's seams by going back over earlier faces.
+    if crosses_a_seam(carved, net) { return carved }
+  }
 }
 
 // If it doesn't, the maze can be solved without folding it.

@@ -3,9 +3,7 @@
 import graph
 import vectors { vec2 }
 import ./folding { Places, Spot, meets }
-import ./printout {
-  Disk, Flat, Line, between, depth_in, group, polygons, sides, slot, strokes, touches,
-}
+import ./printout { Disk, Flat, Line, depth_in, polygons, sides, slot, strokes, touches }
 
 pub fn check_all(sheet: Str, key: Str) {
   check_guide_lines(sheet)
@@ -245,9 +243,9 @@ fn letters_in_order() -> List<Text> {
 }
 
 // Follows the one pointer that starts at a door, and reads the disk at its other end.
-fn letter_at(door: Flat, pointers: [List<Flat>], disks: [Disk]) -> Text {
-  [pointer] = pointers.filter(line => line[0] == door) else panic("a door needs one pointer")
-  [disk] = disks.filter(other => other.center == pointer[1]) else panic("a pointer needs one disk")
+fn letter_at(door: Flat, pointers: [Line], disks: [Disk]) -> Text {
+  [pointer] = pointers.filter(line => line.0 == door) else panic("a door needs one pointer")
+  [disk] = disks.filter(other => other.center == pointer.1) else panic("a pointer needs one disk")
   disk.letter
 }
 
@@ -262,7 +260,7 @@ pub fn check_letters(key: Str, radius: F64 = 2.8) {
     expect disks[..at].all(other => (other.center - disk.center).length() > 2.0 * radius)
   }
 
-  pointers = between(group(key, "pointers"), " d='", "'").map(text => printout.points(text))
+  pointers = printout.pointers(key)
   snake = snake_strokes(key)
   breaks = snake.size - 1
   expect breaks > 0 and disks.size == 2 * breaks and pointers.size == 2 * breaks

@@ -165,3 +165,13 @@ test "a route that could reach every face by folds alone still crosses a seam" {
   key = make(Recipe { solid: :prism(3, 4, 4), paper: :a4, seed: 32056 }).key
   expect printout.strokes(key, "snake").size > 1
 }
+
+test "a pointer doesn't run into the wrong letter" {
+  (solid, seed) = each((Solid.box(10, 8, 9), u64(7)), (Solid.prism(48, 2, 22), u64(4)))
+  key = make(Recipe { solid, paper: :a4, seed }).key
+  disks = printout.disks(key)
+  for pointer in printout.pointers(key) {
+    met = disks.filter(disk => printout.distance_to(pointer, disk.center) < disk.radius)
+    expect Set.of(met.map(disk => disk.letter)).size == 1
+  }
+}

@@ -143,6 +143,14 @@ pub fn disks(key: Str) -> List<Disk> {
   })
 }
 
+// Returns a key's pointers, each from its door to its disk.
+pub fn pointers(key: Str) -> List<Line> {
+  between(group(key, "pointers"), " d='", "'").map(path => {
+    [from, to] = points(path) else panic("a pointer isn't straight")
+    (from, to)
+  })
+}
+
 fn measure(tag: Str, name: Str) -> F64 {
   number(attribute(tag, name) else panic("a measure is missing"))
 }

@@ -3,7 +3,7 @@
 import graph
 import vectors { vec2 }
 import ./folding { Places, Spot, meets }
-import ./printout { Disk, Flat, Line, depth_in, polygons, sides, slot, strokes, touches }
+import ./printout { Disk, Flat, Line, depth_in, group, polygons, sides, slot, strokes, touches }
 
 pub fn check_all(sheet: Str, key: Str) {
   check_guide_lines(sheet)
@@ -15,6 +15,7 @@ pub fn check_all(sheet: Str, key: Str) {
   check_one_route(sheet)
   check_snake(sheet, key)
   check_letters(key)
+  check_pointers(key)
 }
 
 pub fn check_guide_lines(page: Str) {
@@ -267,5 +268,25 @@ pub fn check_letters(key: Str, radius: F64 = 2.8) {
   for at, letter in letters_in_order()[..breaks] {
     expect letter_at(snake[at][snake[at].size - 1], pointers, disks) == letter
     expect letter_at(snake[at + 1][0], pointers, disks) == letter
+  }
+}
+
+// A pointer can only be followed to its own letter, since its ink touches no disk or pointer of
+// another.
+pub fn check_pointers(key: Str) {
+  disks = printout.disks(key)
+  pointers = printout.pointers(key)
+  ink = printout.measure(group(key, "pointers"), "stroke-width")
+  letters = pointers.map(pointer => letter_at(pointer.0, pointers, disks))
+  for at, pointer in pointers {
+    for disk in disks.filter(other => other.letter != letters[at]) {
+      expect printout.distance_to(pointer, disk.center) > disk.radius + ink / 2.0
+    }
+
+    for other, (from, to) in pointers {
+      if letters[other] == letters[at] { continue }
+      expect printout.distance_to(pointer, from) > ink
+      expect not hits(pointer.0, pointer.1, [from, to])
+    }
   }
 }

@@ -84,6 +84,10 @@ test "both ends of each break in the snake have the same letter" (
   inspection.check_letters(kit_for(sample, paper, seed).key)
 }
 
+test "a pointer only leads to its own letter" (sample: Sample, paper: Paper, seed: u64) {
+  inspection.check_pointers(kit_for(sample, paper, seed).key)
+}
+
 fn inspect(recipe: Recipe) {
   pages = make(recipe)
   inspection.check_all(pages.sheet, pages.key)

@@ -151,7 +151,7 @@ pub fn pointers(key: Str) -> List<Line> {
   })
 }
 
-fn measure(tag: Str, name: Str) -> F64 {
+pub fn measure(tag: Str, name: Str) -> F64 {
   number(attribute(tag, name) else panic("a measure is missing"))
 }
 

@@ -14,7 +14,8 @@
 4. Each cut seam has one glue tab, and no fold has any.
 5. No tab or face overlaps anything else on the sheet, and it all fits on my paper.
 6. The key shows the route of my sheet, and wherever it leaves a cut edge, the same letter shows
-   where it comes back. The letters come in the order that the snake meets them.
+   where it comes back. The letters come in the order that the snake meets them, and a pointer
+   touches no disk or pointer of another letter.
 7. The sheet has a red line just where I should cut, and a dotted one just where I should fold.
 
 ## Other rules
@@ -30,4 +31,5 @@
 - A tab goes on one of the solid's sides, unless its top or bottom has far more room. It fits
   behind the face that it's glued to.
 - Faces, tabs and letters keep 7 mm from the paper's edges, and 23 mm from its top.
-- The key's letters go A to Z, then AA, AB and so on. They shrink if the page is too crowded.
+- The key's letters go A to Z, then AA, AB and so on. A letter with no room in front of its door
+  goes on a face, over dead ends. If that isn't enough, they all shrink.

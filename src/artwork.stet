@@ -63,6 +63,10 @@ pub fn cell_center(maze: Maze, net: Net, id: Int) -> Point {
   net.locate(maze.cells[id].face, maze.cells[id].center())
 }
 
+pub fn cell_outline(maze: Maze, net: Net, id: Int) -> List<Point> {
+  maze.cells[id].corners.map(corner => net.locate(maze.cells[id].face, corner))
+}
+
 // Draws a picture of radius 1 upright in a cell, clear of its walls.
 fn in_cell(picture: Html, maze: Maze, net: Net, id: Int) -> Html {
   radius = 0.8 * maze.cells[id].room() * net.cell_size()

@@ -16,6 +16,11 @@ pub fn Segment.length(self) -> F64 { (@to - @from).length() }
 pub fn Segment.middle(self) -> Point { (@from + @to) / 2 }
 pub fn Segment.direction(self) -> Point { (@to - @from) / @length() }
 
+pub fn Segment.distance_to(self, point: Point) -> F64 {
+  along = (point - @from).dot(@direction()).clamp(0.0, @length())
+  (@from + @direction() * along - point).length()
+}
+
 // For a polygon's side, returns the unit vector that points straight out of the polygon.
 pub fn Segment.outward(self) -> Point { -@direction().perpendicular() }
 

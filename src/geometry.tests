@@ -8,6 +8,8 @@ test "measures a square" {
   expect center(polygon) == vec2(3.0, 3.0)
   expect side(polygon, 3).outward() == vec2(-1.0, 0.0)
   expect side(polygon, 0).inset(vec2(9.0, 3.0)) == 2.0
+  expect side(polygon, 0).distance_to(vec2(2.0, 3.0)) == 2.0
+  expect side(polygon, 0).distance_to(vec2(9.0, 4.0)) == 5.0
 }
 
 test "polygons overlap only if they share some area" {

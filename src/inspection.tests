@@ -250,19 +250,30 @@ fn letter_at(door: Flat, pointers: [Line], disks: [Disk]) -> Text {
   disk.letter
 }
 
-// `radius` is the size that the letters' disks should have.
-pub fn check_letters(key: Str, radius: F64 = 2.8) {
-  disks = printout.disks(key)
+// Where there's room, every disk has this radius and is off the net.
+pub fn check_letters_off_net(key: Str, radius: F64) {
   faces = polygons(key, "faces")
+  for disk in printout.disks(key) {
+    expect disk.radius == radius and faces.all(face => depth_in(face, disk.center) < -radius)
+  }
+}
+
+pub fn check_letters(key: Str) {
+  disks = printout.disks(key)
   paper = printout.paper_size(key)
+  snake = snake_strokes(key)
+  body =
+    snake.flat_map(stroke => List.filled_by(stroke.size - 1, at => (stroke[at], stroke[at + 1])))
+  min_radius = if polygons(key, "faces").size <= 14 { 1.4 } else { 0.5 }
   for at, disk in disks {
-    expect disk.radius == radius and is_clear_of_margins(disk.center, radius, paper)
-    expect faces.all(face => depth_in(face, disk.center) < -radius)
-    expect disks[..at].all(other => (other.center - disk.center).length() > 2.0 * radius)
+    Disk { center, radius, .. } = disk
+    expect radius == disks[0].radius and min_radius <= radius <= 2.8
+    expect is_clear_of_margins(center, radius, paper)
+    expect body.all(line => printout.distance_to(line, center) > radius)
+    expect disks[..at].all(other => (other.center - center).length() > 2.0 * radius)
   }
 
   pointers = printout.pointers(key)
-  snake = snake_strokes(key)
   breaks = snake.size - 1
   expect breaks > 0 and disks.size == 2 * breaks and pointers.size == 2 * breaks
   for at, letter in letters_in_order()[..breaks] {

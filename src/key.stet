@@ -4,7 +4,7 @@ import vectors { vec2 }
 import ./artwork
 import ./geometry { Point, Segment }
 import ./layout { Layout }
-import ./letters { Crossing, Label }
+import ./letters { Backdrop, Crossing, Label }
 import ./maze { Maze }
 import ./net { Net }
 import ./svg
@@ -22,13 +22,19 @@ pub fn draw(maze: Maze, layout: Layout, name: Str) -> Text {
   edges = svg.lines(outlines.flat_map(outline => geometry.sides(outline)))
   steps = steps_along(maze, net)
   crossings = steps.filter(step => step.is_over_seam).map(step => step.doors)
+  backdrop = Backdrop {
+    area: layout.paper.drawing_area(),
+    faces: outlines,
+    route: maze.route.map(id => artwork.cell_outline(maze, net, id)),
+  }
+
   drawing: Html = """
     {artwork.faces(net)}
     <path d='{edges}' fill='none' stroke='#aab4be' stroke-width='.15'/>
     {artwork.walls(maze, net, "#76838f")}
     {artwork.apple(maze, net)}
     {snake(steps)}
-    {lettering(letters.place(crossings, outlines, layout.paper.drawing_area()))}
+    {lettering(letters.place(crossings, backdrop))}
     """
   svg.page(layout.paper, "Key: {name}", instructions, drawing)
 }
@@ -107,8 +113,9 @@ fn lettering(labels: [Label]) -> Html {
   var pointers = List<Html>(), disks = List<Html>()
   for label in labels {
     color = letter_colors[label.crossing % letter_colors.size]
-    line = svg.lines([Segment { from: label.door, to: label.center }])
-    pointers.push("<path d='{line}' stroke='{color}'/>\n")
+    line = svg.lines([label.pointer()])
+    width = svg.number(0.16 * label.radius)
+    pointers.push("<path d='{line}' stroke='{color}' stroke-width='{width}'/>\n")
 
     name = letters.name(label.crossing)
     size = label.radius * (if name.size == 1 { 1.4 } else { 1.0 })
@@ -121,7 +128,7 @@ fn lettering(labels: [Label]) -> Html {
   }
 
   """
-    <g id='pointers' stroke-width='.45'>
+    <g id='pointers'>
     {pointers}</g>
     <g id='letters' fill='white' font-weight='bold' text-anchor='middle'>
     {disks}</g>

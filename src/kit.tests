@@ -2,7 +2,7 @@
 import vectors { vec2 }
 import ./inspection
 import ./printout { Flat }
-import ./samples { LargeSample, Sample }
+import ./samples { LargeSample, Sample, SmallLength }
 
 fn kit_for(sample: Sample, paper: Paper, seed: u64) -> Kit {
   make(Recipe { solid: sample.solid(), paper, seed })
@@ -84,6 +84,16 @@ test "both ends of each break in the snake have the same letter" (
   inspection.check_letters(kit_for(sample, paper, seed).key)
 }
 
+test "a small box has its letters at full size, and off the net" (
+  width: SmallLength,
+  depth: SmallLength,
+  height: SmallLength,
+  paper: Paper,
+  seed: u64,
+) {
+  inspection.check_letters_off_net(kit_for(:box(width, depth, height), paper, seed).key, 2.8)
+}
+
 test "a pointer only leads to its own letter" (sample: Sample, paper: Paper, seed: u64) {
   inspection.check_pointers(kit_for(sample, paper, seed).key)
 }
@@ -137,10 +147,11 @@ test "another seed gives another maze" {
     != printout.walls(kit_for(:box(4, 4, 4), :a4, 2).sheet)
 }
 
-// Its route weaves less now, so its letters fit at full size. key.tests has some that don't.
-test "a key that once ran out of room has all of its letters" {
+test "every rule holds on a key so crowded that its letters shrink" {
   set_time_limit(120s)
-  inspect(Recipe { solid: :prism(48, 2, 22), paper: :a4, seed: 4 })
+  pages = make(Recipe { solid: :prism(48, 2, 22), paper: :a4, seed: 4 })
+  inspection.check_all(pages.sheet, pages.key)
+  expect printout.disks(pages.key)[0].radius == 1.79
 }
 
 test "a wall shows beside the red line when the cells are 2 mm wide" {

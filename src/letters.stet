@@ -12,6 +12,8 @@ pub data Crossing { exit: Segment, entrance: Segment }
 // `crossing` counts along the route from 0, and `door` is the point that the label is for.
 pub data Label { crossing: Int, door: Point, center: Point, radius: F64 }
 
+pub fn Label.pointer(self) -> Segment { Segment { from: @door, to: @center } }
+
 // Returns A to Z, and then AA, AB and so on.
 pub fn name(crossing: Int) -> Text {
   last = "{Char(u8(Int('A') + crossing % 26))}"
@@ -29,62 +31,74 @@ spec fn marks(label: Label, crossing: Int, door: Segment) -> Bool {
   label.crossing == crossing and identical(label.door, door.middle())
 }
 
-// Returns two labels for each crossing. They're inside `area`, off the faces and off each other.
-pub fn place(crossings: [Crossing], faces: [List<Point>], area: Bounds) -> List<Label> {
+// What's on the page already: the outlines of the faces, and of the cells that the route takes.
+pub data Backdrop { area: Bounds, faces: List<List<Point>>, route: List<List<Point>> }
+
+// Returns two labels for each crossing. They're near their doors, and off the route and each other.
+// No pointer touches another letter's disk or pointer.
+pub fn place(crossings: [Crossing], backdrop: Backdrop) -> List<Label> {
   claim mark_in_order(result, crossings)
 
+  // This ends, since a disk that's small enough fits just outside its door.
   var radius = full_radius
   loop {
-    if place_at_size(crossings, faces, area, radius) is some(labels) { return labels }
+    if place_at_size(crossings, backdrop, radius) is some(labels) { return labels }
     radius *= 0.8
   }
 }
 
-fn place_at_size(
-  crossings: [Crossing],
-  faces: [List<Point>],
-  area: Bounds,
-  radius: F64,
-) -> List<Label>? {
+fn place_at_size(crossings: [Crossing], backdrop: Backdrop, radius: F64) -> List<Label>? {
   claim if result is some(labels) { mark_in_order(labels, crossings) }
 
-  var space = Space {
-    radius,
-    centers: area.shrunk(radius),
-    faces: faces.map(face => geometry.sides(face)),
-  }
-
+  var space = Space { radius, centers: backdrop.area.shrunk(radius), crossings }
   for crossing, doors in crossings {
-    space.labels.push(try space.label_for(crossing, doors.exit))
-    space.labels.push(try space.label_for(crossing, doors.entrance))
+    space.labels.push(try space.label_for(crossing, doors.exit, backdrop))
+    space.labels.push(try space.label_for(crossing, doors.entrance, backdrop))
   }
 
   space.labels
 }
 
-type Space { radius: F64, centers: Bounds, faces: List<List<Segment>>, labels: List<Label> = [] }
+type Space { radius: F64, centers: Bounds, crossings: List<Crossing>, labels: List<Label> = [] }
 
-fn Space.label_for(self, crossing: Int, door: Segment) -> Label? {
-  Label { crossing, door: door.middle(), center: try @nearest_spot(door), radius: @radius }
+// Returns how far apart things have to stay.
+fn Space.gap(self) -> F64 { 0.3 * @radius }
+
+// How far to look from a door, and how far to turn from straight ahead.
+data Search { max_distance: F64, max_turn: F64 }
+
+// A label goes in front of its door and off the net. If the door opens on too narrow a gap for
+// that, it goes on a face, where it only hides dead ends.
+fn Space.label_for(self, crossing: Int, door: Segment, backdrop: Backdrop) -> Label? {
+  in_front = Search { max_distance: door.length() + 4.0 * @radius, max_turn: tau / 4.0 }
+  all_around = Search { max_distance: 2.0 * door.length() + 20.0 * @radius, max_turn: tau / 2.0 }
+  center = @nearest_spot(crossing, door, backdrop.faces, in_front)
+    else @nearest_spot(crossing, door, backdrop.route, all_around)
+  Label { crossing, door: door.middle(), center: try center, radius: @radius }
 }
 
-fn Space.is_free(self, center: Point) -> Bool {
-  gap = 0.3 * @radius
-  @centers.contains(center)
-    and @faces.all(sides => sides.any(side => side.inset(center) < -(@radius + gap)))
-    and @labels.all(label => (label.center - center).length() > 2.0 * @radius + gap)
-}
-
-// Searches widening half circles outside the door, each from straight ahead out to both sides.
-fn Space.nearest_spot(self, door: Segment) -> Point? {
+// Searches widening arcs around the door, each from straight ahead out to both sides.
+fn Space.nearest_spot(
+  self,
+  crossing: Int,
+  door: Segment,
+  obstacles: [List<Point>],
+  search: Search,
+) -> Point? {
+  Search { max_distance, max_turn } = search
+  clearance = @radius + @gap()
+  nearby = obstacles.filter(each => is_near(each, door.middle(), max_distance + clearance))
   stride = @radius / 3.0
   var distance = @radius + 2.0 * stride
-  while distance < @centers.extent().length() {
+  while distance < max_distance {
     var angle = 0.0
-    while angle < tau / 4.0 {
+    while angle < max_turn {
       for turn in [angle, -angle] {
         center = door.middle() + door.outward().rotate(geometry.heading(turn)) * distance
-        if @is_free(center) { return center }
+        is_free = @centers.contains(center)
+          and not nearby.any(each => is_near(each, center, clearance))
+          and @stands_apart(crossing, Segment { from: door.middle(), to: center })
+        if is_free { return center }
       }
 
       angle += stride / distance
@@ -94,4 +108,33 @@ fn Space.nearest_spot(self, door: Segment) -> Point? {
   }
 
   none
+}
+
+// Beyond a corner, this may also be true of a point that's a little further away.
+fn is_near(polygon: [Point], point: Point, distance: F64) -> Bool {
+  for corner in 0..polygon.size {
+    if geometry.side(polygon, corner).inset(point) < -distance { return false }
+  }
+
+  true
+}
+
+// Returns whether a label with this pointer keeps away from the other crossings' doors, and from
+// the labels so far. Within one crossing, only the disks have to be apart.
+fn Space.stands_apart(self, crossing: Int, pointer: Segment) -> Bool {
+  for other, doors in @crossings {
+    nearest =
+      min(pointer.distance_to(doors.exit.middle()), pointer.distance_to(doors.entrance.middle()))
+    if other != crossing and nearest < @gap() { return false }
+  }
+
+  @labels.all(label => {
+    (label.center - pointer.to).length() > 2.0 * @radius + @gap()
+      and (label.crossing == crossing or not @are_tangled(pointer, label.pointer()))
+  })
+}
+
+fn Space.are_tangled(self, one: Segment, other: Segment) -> Bool {
+  min(one.distance_to(other.to), other.distance_to(one.to)) < @radius + @gap()
+    or geometry.overlap([one.from, one.to], [other.from, other.to])
 }

@@ -17,6 +17,8 @@ const instructions = [
 const letter_colors = ["#1864ab", "#c2255c", "#d9480f", "#6741d9", "#0b7285", "#7a4b1e"]
 
 pub fn draw(maze: Maze, layout: Layout, name: Str) -> Text {
+  proved require maze.solid == layout.net.solid
+
   net = layout.net
   outlines = net.outlines()
   edges = svg.lines(outlines.flat_map(outline => geometry.sides(outline)))

@@ -13,6 +13,8 @@ const instructions = [
 ]
 
 pub fn draw(maze: Maze, layout: Layout, name: Str) -> Text {
+  proved require maze.solid == layout.net.solid
+
   net = layout.net
   guides = guides_for(layout)
 

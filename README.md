@@ -21,7 +21,8 @@ route, with matching letters wherever it leaves one cut edge and comes back at a
 | `--out FOLDER` | where to save, if not in this folder |
 
 The solid is as large as the paper allows, so `box 6 6 6` makes a 6 cm cube with 1 cm cells. More
-cells make a harder maze. Open the sheet in a browser, and print it on thin card.
+cells make a harder maze. Open the sheet in a browser, and print it on thin card, at 100% and
+with no added margins.
 
 ## What's proved
 These hold for every maze that the program makes, up to the point where it's drawn. That it does
@@ -34,10 +35,12 @@ make one for a solid that fits, and doesn't refuse it or panic, is only tested.
 | A passage only leads from one of the solid's cells to one of that cell's neighbors. | That cells which are listed as neighbors really touch. |
 | Each edge of the solid pairs with one edge of another face, which has as many cells along it. A wall that's open from one side is open from the other. | That the cells along the two edges line up. |
 | A net's seams have each pair of cut edges exactly once, and no fold. | That the edges which a net calls folds are the ones that lie together on the page. |
-| A layout is for the solid and the paper that were asked for. Each of its cut seams has exactly one tab, and no fold has any. Each tab's base is its edge, just where that layout's net has it. | A tab's shape, and that it overlaps nothing. |
+| A layout is for the solid and the paper that were asked for, and the maze that's drawn on it is for the same solid. Each of its cut seams has exactly one tab, and no fold has any. Each tab's base is its edge, just where that layout's net has it. | A tab's shape, and that it overlaps nothing. |
 | Given the places where the route crosses a seam, the key gets two labels for each, at its exit and its entrance, numbered in that order. | Finding those places, turning the numbers into letters, and finding room for them. |
+| The program reports no saved file until it has finished saving, so a closed pipe can't cut that short. | That a crash or a failing disk leaves no sheet without its key. |
 
 ## What's checked on every run
+- The route crosses a cut seam. If it doesn't, the maze is carved again.
 - A tab is only placed where a slightly deeper one would overlap no face and no other tab.
 - Every wall has a cell on both sides, and no passage is dug into a cell that's been reached
   already. Otherwise the program panics, before it saves anything.
@@ -47,15 +50,17 @@ All of the geometry and drawing, and that every cell can be reached. src/inspect
 finished SVG with none of the program's code. It tells the sheet's lines apart by how they look,
 and folds it in three dimensions along the dotted ones. It checks that:
 - The red line goes around the outside, every hinge is dotted, and neither is anywhere else.
+  No wall hides them, and they hide no wall.
 - The solid closes, and each seam has one tab, which fits behind the face that it's glued to.
 - No face or tab overlaps another or enters the margins, and no cell or tab is too small.
 - Walls and passages meet at the seams, no cell is shut off, and there are no loops.
 - The key's snake solves the sheet, and goes over every face.
-- The key's letters match, and come in the order that the snake meets them.
+- The key's letters match, and come in the order that the snake meets them. They're off the snake,
+  and no pointer touches another letter's disk or pointer.
 
 src/kit.tests runs that on generated solids on every paper, on prisms of up to 54 sides, and on the
-largest cube that fits on A0. No real key is known to be so crowded that its letters shrink, so
-src/key.tests checks those on a page with less room.
+largest cube that fits on A0. test/printing.sh checks that Chromium, if it's installed, prints each
+page on one sheet of the right size. No other browser is tested.
 
 ## The code
 src/kit.stet puts the steps together.

@@ -1,21 +1,13 @@
 # Notes
 
 ## Open questions about the spec
-- Does the route "cross" the faces that it starts and ends on? The spec also says "visits", and a
-  box of six cells allows no more, so those two faces count as crossed.
-- Does the route "leave an edge" at a fold? There it carries straight on across the key, so only
-  cut edges get letters.
-- Which prisms? Upright ones whose ends are regular polygons.
-- How many sides does a workshop need? Tabs come in a few shapes, so every prism of over 54 sides is
-  refused, and so are some flat ones from 32 sides up. More slender tabs would let in some of those,
-  such as `prism 32 1 1` on A4 and `prism 60 1 30` on A0, but they'd be hard to cut and glue.
-- How small may a key's letters be? With over 20 sides and cells of about 4 mm or less, their disks
-  can shrink to between 1 and 2.5 mm wide. Such a maze is still made, but it could be refused.
+- Which are a name's "control characters"? Unicode's: U+0000 to U+001F, and U+007F to U+009F.
+  Invisible joiners and direction marks are allowed, since some Persian and Hebrew names need them.
 
 ## Rules that always hold
 1. Every passage that reaches a seam meets its continuation when I fold the sheet.
 2. There is exactly one route from the start to the finish, and passages only join cells that touch.
-3. That route visits every face.
+3. That route visits every face. The faces that it starts and ends on count.
 4. Each cut seam has one glue tab, and no fold has any.
 5. No tab or face overlaps anything else on the sheet, and it all fits on my paper.
 6. The key shows the route of my sheet, and wherever it leaves a cut edge, the same letter shows
@@ -23,11 +15,18 @@
    touches no disk or pointer of another letter.
 7. The sheet has a red line just where I should cut, and a dotted one just where I should fold.
    I can see both of them over a wall, and the wall beside them.
+8. Every child on my list gets exactly one sheet and one key, with their number and name, showing
+   the maze that a single run with their seed makes.
+9. No two children's routes are alike, however they turn their solids. Routes are alike if, from
+   snake to apple, they cross the same edges at the same places in the same order. Mirroring isn't
+   turning.
+10. However a run ends, no saved sheet lacks its key.
 
 ## Other rules
+- A prism is upright, and its ends are regular polygons.
 - A solid is refused if its cells would be under 2 mm along an edge, or if a seam has no room for
   any of the tab shapes that are at least 1 mm deep.
-- The exit code is 2 for a wrong command line or a refused solid, and 1 if saving fails.
+- The exit code is 2 for a wrong command line or a refused solid or class, and 1 if saving fails.
 - Saving is denied if `--out` goes through a link that's in the working folder and leads out of it.
   The folder's real path works.
 - A file's name has the solid, the paper and the seed, as in box-6-6-6-a4-seed12-key.svg, so a run
@@ -39,5 +38,14 @@
 - A tab goes on one of the solid's sides, unless its top or bottom has far more room. It fits
   behind the face that it's glued to.
 - Faces, tabs and letters keep 7 mm from the paper's edges, and 23 mm from its top.
+- Only cut edges get letters. At a fold, the route carries straight on across the key.
 - The key's letters go A to Z, then AA, AB and so on. A letter with no room in front of its door
   goes on a face, over dead ends. If that isn't enough, they all shrink.
+- A class's old sheets are removed before its new keys are saved, since the list may have changed.
+  So a run that's cut short can leave only keys. Class runs that save in one folder take turns.
+- A list is checked before the solid, and its names before their count. A line that isn't UTF-8 is
+  refused with both the file's name and "line N".
+- A dot that begins a list's file name doesn't start an extension.
+- Of the faces with the largest area, a child's name goes on one with no snake or apple if it can,
+  and otherwise on the snake's. The number goes above the name, or before it on a narrow face. A
+  name is never split over two lines.

@@ -28,8 +28,9 @@ with no added margins.
 - **Sides.** Every prism of over 54 sides is refused, on any paper, since its tabs would be too
   slender to cut and glue. So are some flat ones from 32 sides up, such as `prism 32 1 1` on A4.
 - **Small letters.** A key's letters are on disks 5.6 mm wide, which may sit on dead ends, and shrink
-  if the key is crowded. With over 20 sides and cells of about 4 mm or less, they can shrink to
-  between 1 and 2.5 mm. Such a maze is still made, so choose larger paper if its key is hard to read.
+  if the key is crowded. A few seeds take them down to about 3 mm on a wide prism of 8 to 12 sides.
+  With over 20 sides and cells of about 4 mm or less, they can shrink to between 1 and 2.5 mm. Such
+  a maze is still made, so choose larger paper if its key is hard to read.
 
 ## What's proved
 These hold for every maze that the program makes, up to the point where it's drawn. That it does

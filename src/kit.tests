@@ -94,6 +94,28 @@ test "a small box has its letters at full size, and off the net" (
   inspection.check_letters_off_net(kit_for(:box(width, depth, height), paper, seed).key, 2.8)
 }
 
+fn has_full_size_letters(key: Str) -> Bool {
+  disks = printout.disks(key)
+  not disks.is_empty() and disks.all(disk => disk.radius == 2.8)
+}
+
+type UpToSixSides = Int where 3 <= it <= 6
+
+test "a small prism of up to six sides has its letters at full size" (
+  sides: UpToSixSides,
+  width: SmallLength,
+  height: SmallLength,
+  paper: Paper,
+  seed: u64,
+) {
+  expect has_full_size_letters(kit_for(:prism(sides, width, height), paper, seed).key)
+}
+
+test "an ordinary prism has its letters at full size on every paper" {
+  prism = each(Sample.prism(6, 4, 5), :prism(8, 3, 4), :prism(10, 2, 6), :prism(12, 2, 5))
+  expect has_full_size_letters(kit_for(prism, each(Paper.all), u64(each(0..10))).key)
+}
+
 test "a pointer only leads to its own letter" (sample: Sample, paper: Paper, seed: u64) {
   inspection.check_pointers(kit_for(sample, paper, seed).key)
 }

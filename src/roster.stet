@@ -1,0 +1,44 @@
+// Reads the list of a class, which has a name on each line.
+import unicode
+
+const max_names = 40
+const max_name_chars = 30
+
+const byte_order_mark = "\u{feff}"
+const padding = ascii_set(" \t")
+
+pub table Flaw | message: LogLine {
+  not_utf8     | "the name isn't UTF-8"
+  too_long     | "the name has more than 30 characters"
+  has_control  | "the name has a control character in it"
+}
+
+// Lines count from 1, and include the blank ones.
+pub type BadList = bad_name(line: Int, flaw: Flaw) | bad_count(names: Int)
+
+pub fn BadList.message(self) -> LogLine {
+  match self {
+    :bad_name(line, flaw) => "line {line}: {flaw.message}"
+    :bad_count(names) => "a class needs 1 to {max_names} names, and this list has {names}"
+  }
+}
+
+pub fn parse(contents: [u8]) -> List<Text> {
+  var names = List<Text>(), line_number = 0
+  for line in (contents.strip_prefix(byte_order_mark) else contents).split('\n') {
+    line_number += 1
+    text = line.utf8() else fail BadList.bad_name(line_number, :not_utf8)
+    name = text.trim_suffix("\r").trim_chars(padding)
+    if name.is_empty() { continue }
+    if flaw_in(name) is some(flaw) { fail BadList.bad_name(line_number, flaw) }
+    names.push(name)
+  }
+
+  if not (1 <= names.size <= max_names) { fail BadList.bad_count(names.size) }
+  names
+}
+
+fn flaw_in(name: Str) -> Flaw? {
+  if name.char_count() > max_name_chars { return :too_long }
+  if name.chars.any(char => unicode.category(char) == :control) { :has_control } else { none }
+}

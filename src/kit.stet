@@ -25,7 +25,7 @@ pub fn make(recipe: Recipe) -> Kit {
   }
 }
 
-fn maze_for(net: Net, seed: u64) -> Maze {
+pub fn maze_for(net: Net, seed: u64) -> Maze {
   claim result.solid == net.solid and crosses_a_seam(result, net)
 
   var rng = random.new(seed)

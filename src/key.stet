@@ -6,6 +6,7 @@ import ./geometry { Point, Segment }
 import ./layout { Layout }
 import ./letters { Backdrop, Crossing, Label }
 import ./maze { Maze }
+import ./nameplate { Child }
 import ./net { Net }
 import ./svg
 
@@ -16,7 +17,7 @@ const instructions = [
 
 const letter_colors = ["#1864ab", "#c2255c", "#d9480f", "#6741d9", "#0b7285", "#7a4b1e"]
 
-pub fn draw(maze: Maze, layout: Layout, name: Str) -> Text {
+pub fn draw(maze: Maze, layout: Layout, name: Str, child: Child? = none) -> Text {
   proved require maze.solid == layout.net.solid
 
   net = layout.net
@@ -38,7 +39,7 @@ pub fn draw(maze: Maze, layout: Layout, name: Str) -> Text {
     {snake(steps)}
     {lettering(letters.place(crossings, backdrop))}
     """
-  svg.page(layout.paper, "Key: {name}", instructions, drawing)
+  svg.page(layout.paper, "Key: {name}", child?.label(), instructions, drawing)
 }
 
 // A move along the route, from the center of one cell to the center of the next.

@@ -1,8 +1,9 @@
 // Makes everything that's printed for one maze.
 import random
 import ./key
-import ./layout { Paper }
+import ./layout { Layout, Paper }
 import ./maze { Maze }
+import ./nameplate { Child }
 import ./net { Net }
 import ./sheet
 import ./solid { Solid }
@@ -16,10 +17,15 @@ pub data Kit { sheet: Text, key: Text, cell_size: F64, route_cells: Int }
 
 pub fn make(recipe: Recipe) -> Kit {
   page = layout.arrange(recipe.solid, recipe.paper)
-  carved = maze_for(page.net, recipe.seed)
+  draw(recipe, page, maze_for(page.net, recipe.seed), none)
+}
+
+pub fn draw(recipe: Recipe, page: Layout, carved: Maze, child: Child?) -> Kit {
+  proved require carved.solid == page.net.solid
+
   Kit {
-    sheet: sheet.draw(carved, page, recipe.title()),
-    key: key.draw(carved, page, recipe.title()),
+    sheet: sheet.draw(carved, page, recipe.title(), child),
+    key: key.draw(carved, page, recipe.title(), child),
     cell_size: page.net.cell_size(),
     route_cells: carved.route.size,
   }

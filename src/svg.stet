@@ -3,6 +3,7 @@ import markup
 import vectors { vec2 }
 import ./geometry { Point, Segment }
 import ./layout { Paper }
+import ./typeset
 
 pub const ink = "#22303c"
 
@@ -25,12 +26,35 @@ pub fn placed(picture: Html, origin: Point, x_axis: Point) -> Html {
   "<g transform='{matrix}'>{picture}</g>\n"
 }
 
+// `start` is the middle of the line's left end. The browser stretches or squeezes the line to its
+// estimated width, so no font or alphabet can make it run over.
+pub fn bold_line(text: Str, start: Point, size: F64) -> Html {
+  """
+    <text x='{number(start.x)}' y='{number(start.y + typeset.baseline_drop * size)}'
+      font-size='{number(size)}' font-weight='bold' xml:space='preserve'
+      textLength='{number(typeset.width(text) * size)}' lengthAdjust='spacingAndGlyphs'>{text}</text>
+
+    """
+}
+
+const title_height = 7.0
+
+// The owner's name comes last, so that one that runs from right to left can't reorder the rest.
+fn title_line(paper: Paper, title: Str, owner: Text?) -> Html {
+  margin = layout.margin
+  label = owner
+    else return "<text x='{number(margin)}' y='{number(margin + 4.5)}' font-size='5' font-weight='bold'>{title}</text>\n"
+
+  // The last letter's ink may reach a little beyond the line.
+  room = vec2(paper.width - 2.0 * margin - 1.0, title_height)
+  text = "{title} – {label}"
+  bold_line(text, vec2(margin, margin + title_height / 2.0), typeset.size_to_fit(text, room))
+}
+
 // Returns a whole file, which prints at its true size.
-pub fn page(paper: Paper, title: Str, captions: [Str], drawing: Html) -> Text {
+pub fn page(paper: Paper, title: Str, owner: Text?, captions: [Str], drawing: Html) -> Text {
   left = number(layout.margin)
-  var heading: List<Html> = [
-    "<text x='{left}' y='{number(layout.margin + 4.5)}' font-size='5' font-weight='bold'>{title}</text>\n",
-  ]
+  var heading: List<Html> = [title_line(paper, title, owner)]
   for row, caption in captions {
     baseline = number(layout.margin + 9.5 + 4.2 * F64(row))
     heading.push("<text x='{left}' y='{baseline}' font-size='3.2'>{caption}</text>\n")

@@ -32,7 +32,7 @@ pub fn draw(maze: Maze, layout: Layout, name: Str, child: Child? = none) -> Text
   }
 
   drawing: Html = """
-    {artwork.faces(net)}
+    {artwork.faces(net)}{nameplate.draw(maze, net, child)}
     <path d='{edges}' fill='none' stroke='#aab4be' stroke-width='.15'/>
     {artwork.walls(maze, net, "#76838f")}
     {artwork.apple(maze, net)}

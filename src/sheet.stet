@@ -22,7 +22,7 @@ pub fn draw(maze: Maze, layout: Layout, name: Str, child: Child? = none) -> Text
   // The guides go over the walls, which would hide them. They run across open passages too, so
   // they're far thinner than the walls beside them.
   drawing: Html = """
-    {artwork.faces(net)}
+    {artwork.faces(net)}{nameplate.draw(maze, net, child)}
     <g id='tabs'>
     {layout.tabs.map(tab => svg.polygon(tab.outline, "#e2e5e8"))}</g>
     <g id='tab-labels' fill='#78828c' font-size='10' text-anchor='middle'>

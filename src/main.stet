@@ -1,8 +1,11 @@
 // The command line. This is the only module that touches the outside world.
 import cli
 import io
+import ./booklet
+import ./class_set
 import ./kit { Recipe }
 import ./layout { Paper }
+import ./roster
 import ./solid { Solid }
 
 // Makes a maze that wraps around a folded paper solid, and saves its cutting sheet and key as SVG.
@@ -11,10 +14,11 @@ data Options {
   paper: Paper = :a4,  // the solid is made as large as this paper allows
   seed: u64?,          // make the same maze again (default: a new maze)
   out: cli.File?,      // where to save (default: this folder)
+  class: cli.File?,    // make a different maze for each name in this list, and save them as HTML
 }
 
 Options is cli.Cli {
-  solid as "COMMAND", paper as "--paper", out as "-o --out FOLDER"
+  solid as "COMMAND", paper as "--paper", out as "-o --out FOLDER", class as "--class FILE"
 }
 
 // A seed that the program picks is short enough to copy from a printed sheet.
@@ -40,13 +44,55 @@ fn run(recipe: Recipe, folder: Path) {
   )
 }
 
-fn main() -> u8 {
-  options = cli.read<Options>("mazebox") catch e { return cli.report(e) }
+type RefusedList { message: LogLine }
+
+fn read_names(list: Path) -> List<Text> {
+  contents = io.read(list) catch e { fail RefusedList { message: "{e}" } }
+  roster.parse(contents) catch e { fail RefusedList { message: "{list}: {e.message()}" } }
+}
+
+fn run_class(first: Recipe, list: Path, folder: Path) {
+  claim before io.save { Console.print never called }
+
+  handouts = class_set.make(first, read_names(list))
+  stem = "{first.file_stem()}-{roster.class_name(list.display())}"
+  sheets = booklet.bind(first.paper, "{stem}-sheets", handouts.map(each => each.kit.sheet))
+  keys = booklet.bind(first.paper, "{stem}-keys", handouts.map(each => each.kit.key))
+  sheets_path: Path = "{folder}/{stem}-sheets.html"
+  keys_path: Path = "{folder}/{stem}-keys.html"
+  io.make_folders(folder)
+
+  // The list may have changed since the last run, so its sheets have to go before its keys do.
+  io.remove(sheets_path)
+  io.save(keys_path, keys)
+  io.save(sheets_path, sheets)
+
+  Console.print("Saved {sheets_path}")
+  Console.print("Saved {keys_path}")
+  Console.print("The cells are {handouts[0].kit.cell_size.to_fixed(1)} mm wide.")
+  for each in handouts {
+    Console.print("{each.child.label()}: seed {each.seed}, route {each.kit.route_cells}")
+  }
+}
+
+fn carry_out(options: Options) {
   seed = options.seed else u64(Random.below(fresh_seeds))
   folder: Path = if options.out is some(out) { out.path() } else { "." }
-  run(Recipe { solid: options.solid, paper: options.paper, seed }, folder) catch e {
+  recipe = Recipe { solid: options.solid, paper: options.paper, seed }
+  if options.class is some(list) {
+    run_class(recipe, list.path(), folder)
+  } else {
+    run(recipe, folder)
+  }
+}
+
+fn main() -> u8 {
+  options = cli.read<Options>("mazebox") catch e { return cli.report(e) }
+  carry_out(options) catch e {
     return match e {
       layout.Misfit(misfit) => io.report(2, "mazebox: {misfit.message}")
+      RefusedList(refusal) => io.report(2, "mazebox: {refusal.message}")
+      class_set.OutOfSeeds(shortage) => io.report(2, "mazebox: {shortage.message()}")
       io.Error(reason) => io.report(1, "mazebox: {reason}")
     }
   }

@@ -1,5 +1,8 @@
 // These tests run the real main on a simulated machine.
-import server/scenarios { CommandResult, read_file, run_command, start_command }
+import server/scenarios { CommandResult, read_file, run_command, start_command, write_file }
+import ./inspection
+import ./naming
+import ./printout
 
 fn with_tool(scene: fn()) {
   scenarios.run(main, autostart: false, files: [("notes", "hi")], scene)
@@ -68,5 +71,146 @@ test "whatever stops a run, a sheet is never left without its key" with scenario
       expect sheet.ends_with("</svg>\n")
       expect saved("box-1-1-1-a4-seed1-key.svg").ends_with("</svg>\n")
     }
+  })
+}
+
+fn pages_in(path: Str) -> List<Text> {
+  file = saved(path)
+  expect file.starts_with("<!doctype html>") and file.ends_with("</html>\n")
+  printout.between(file, "<svg", "</svg>")
+}
+
+// Returns what each page's heading says after "Snake maze" or "Key".
+fn owners_in(path: Str) -> List<Text> {
+  pages_in(path)
+    .map(page => naming.heading(page).trim_prefix("Snake maze: ").trim_prefix("Key: ") + "")
+}
+
+test "saves a class's sheets and keys in two files" with scenarios {
+  with_tool(() => {
+    write_file("owls.txt", "Ada\nBen\n")
+    expect run_command("box 6 6 6 --seed 1 --class owls.txt") == CommandResult {
+      stdout: """
+        Saved ./box-6-6-6-a4-seed1-owls-sheets.html
+        Saved ./box-6-6-6-a4-seed1-owls-keys.html
+        The cells are 10.0 mm wide.
+        1. Ada: seed 1, route 73
+        2. Ben: seed 2, route 74
+
+        """,
+    }
+  })
+}
+
+test "every child has one sheet and its key, in the list's order" with scenarios {
+  longest = "Marie-Thérèse Núñez-Ångströmen"
+  with_tool(() => {
+    write_file(
+      "lists/year.3.txt",
+      "\u{feff}Sam\r\n\r\n \tZoë O'Neil \r\nSam\r\n  \r\nKit & <Bo>\r\n{longest}",
+    )
+    command = "prism 6 4 5 --paper letter --seed 12 --class lists/year.3.txt --out print"
+    expect run_command(command) == CommandResult {
+      stdout: """
+        Saved print/prism-6-4-5-letter-seed12-year.3-sheets.html
+        Saved print/prism-6-4-5-letter-seed12-year.3-keys.html
+        The cells are 9.8 mm wide.
+        1. Sam: seed 12, route 59
+        2. Zoë O'Neil: seed 13, route 61
+        3. Sam: seed 14, route 59
+        4. Kit & <Bo>: seed 15, route 59
+        5. {longest}: seed 16, route 60
+
+        """,
+    }
+
+    sheets = pages_in("print/prism-6-4-5-letter-seed12-year.3-sheets.html")
+    keys = pages_in("print/prism-6-4-5-letter-seed12-year.3-keys.html")
+    expect sheets.size == 5 and keys.size == 5
+    for at, name in ["Sam", "Zoë O'Neil", "Sam", "Kit & <Bo>", longest] {
+      owner = "prism 6 4 5, letter, seed {12 + at} – {at + 1}. {name}"
+      expect naming.heading(sheets[at]) == "Snake maze: {owner}"
+      expect naming.heading(keys[at]) == "Key: {owner}"
+      inspection.check_all(sheets[at], keys[at])
+    }
+  })
+}
+
+test "a class's fresh seed makes the same set again" with scenarios {
+  with_tool(() => {
+    write_file("owls.txt", "Ada\nBen\n")
+    path = run_command("box 2 2 2 --class owls.txt").stdout.lines()[0].trim_prefix("Saved ./") + ""
+    seed = printout.between(path, "seed", "-")[0]
+    expect run_command("box 2 2 2 --class owls.txt -o again --seed {seed}").exit_code == 0
+    expect saved("again/{path}") == saved(path)
+  })
+}
+
+const owls_command = "box 1 1 1 --seed 1 --class owls.txt"
+const owls_sheets = "box-1-1-1-a4-seed1-owls-sheets.html"
+const owls_keys = "box-1-1-1-a4-seed1-owls-keys.html"
+
+fn make_owls(list: Str) {
+  write_file("owls.txt", list)
+  expect run_command(owls_command).exit_code == 0
+}
+
+test "a refused class leaves the last run's files alone" with scenarios {
+  (list, copies, message) = each(
+    (
+      "Ada\n\nMarie-Thérèse Núñez-Ångströmens\nB\ten\n",
+      1,
+      "\"owls.txt\": line 3: the name has more than 30 characters",
+    ),
+    ("Sam\n", 41, "\"owls.txt\": a class needs 1 to 40 names, and this list has 41"),
+    ("\n", 1, "\"owls.txt\": a class needs 1 to 40 names, and this list has 0"),
+    ("Sam\n", 11, "found only 10 different routes for 11 children, so choose more cells"),
+  )
+  with_tool(() => {
+    make_owls("Ada")
+    before = (saved(owls_sheets), saved(owls_keys))
+    write_file("owls.txt", list.repeat(copies))
+    expect run_command(owls_command)
+      == CommandResult { exit_code: 2, stderr: "mazebox: {message}\n" }
+    expect (saved(owls_sheets), saved(owls_keys)) == before
+  })
+}
+
+test "an unreadable list is refused by name" with scenarios {
+  with_tool(() => {
+    expect run_command(owls_command)
+      == CommandResult { exit_code: 2, stderr: "mazebox: \"owls.txt\": no such file or folder\n" }
+    expect read_file(owls_sheets) is none and read_file(owls_keys) is none
+  })
+}
+
+test "a class fails as a single run does if its solid or its folder won't do" with scenarios {
+  arguments = each("box 99 99 99", "box 3 3 3 --out notes")
+  with_tool(() => {
+    write_file("owls.txt", "Ada")
+    expect run_command("{arguments} --class owls.txt") == run_command(arguments)
+  })
+}
+
+test "whatever stops a run with a changed list, every sheet has its key" with scenarios {
+  with_tool(() => {
+    make_owls("Ada\nBen\nCleo")
+    write_file("owls.txt", "Ben")
+    result = simulate(() => run_command(owls_command))
+    if result.exit_code == 0 {
+      expect owners_in(owls_sheets) == ["box 1 1 1, a4, seed 1 – 1. Ben"]
+    }
+
+    if read_file(owls_sheets) is not none { expect owners_in(owls_sheets) == owners_in(owls_keys) }
+  })
+}
+
+test "a class's files are saved even if nobody reads the output" with scenarios {
+  with_tool(() => {
+    write_file("owls.txt", "Ada\nBen")
+    command = start_command(owls_command)
+    command.close_output()
+    expect command.wait_for_exit(10s) == 141
+    expect owners_in(owls_sheets) == owners_in(owls_keys)
   })
 }

@@ -42,3 +42,10 @@ fn flaw_in(name: Str) -> Flaw? {
   if name.char_count() > max_name_chars { return :too_long }
   if name.chars.any(char => unicode.category(char) == :control) { :has_control } else { none }
 }
+
+// Returns a list's file name, without its folders or its last extension.
+pub fn class_name(path: Str) -> Text {
+  file_name = path.cut_last('/').1 else path
+  (stem, extension) = file_name.cut_last('.')
+  if extension is none or stem.is_empty() { file_name } else { stem }
+}

@@ -32,3 +32,7 @@ test "takes 1 to 40 names" {
   expect parse("Sam\n".repeat(41)) fails BadList.bad_count(41)
   expect parse(each("", "\u{feff}", " \r\n\t\n")) fails BadList.bad_count(0)
 }
+
+expect ["owls.txt", "lists/year.3.txt", "/a.b/owls", "../.owls", ".owls.txt"].map(
+  path => class_name(path)
+) == ["owls", "year.3", "owls", ".owls", ".owls"]

@@ -48,4 +48,5 @@
 - A dot that begins a list's file name doesn't start an extension.
 - Of the faces with the largest area, a child's name goes on one with no snake or apple if it can,
   and otherwise on the snake's. The number goes above the name, or before it on a narrow face. A
-  name is never split over two lines.
+  name is never split over two lines. A snake in the middle of a prism's end would hide them, so they
+  go above and below it, even if that makes them small.

@@ -67,10 +67,13 @@ pub fn cell_outline(maze: Maze, net: Net, id: Int) -> List<Point> {
   maze.cells[id].corners.map(corner => net.locate(maze.cells[id].face, corner))
 }
 
+pub fn picture_radius(maze: Maze, net: Net, id: Int) -> F64 {
+  0.8 * maze.cells[id].room() * net.cell_size()
+}
+
 // Draws a picture of radius 1 upright in a cell, clear of its walls.
 fn in_cell(picture: Html, maze: Maze, net: Net, id: Int) -> Html {
-  radius = 0.8 * maze.cells[id].room() * net.cell_size()
-  svg.placed(picture, cell_center(maze, net, id), vec2(radius, 0.0))
+  svg.placed(picture, cell_center(maze, net, id), vec2(picture_radius(maze, net, id), 0.0))
 }
 
 // Returns the head of a snake whose body is 1 wide, looking along x.

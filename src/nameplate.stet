@@ -1,6 +1,7 @@
 // Writes a child's number and name across a face of their solid. Lengths are in millimeters.
 import markup
 import vectors { vec2 }
+import ./artwork
 import ./geometry { Point }
 import ./maze { Maze }
 import ./net { Net }
@@ -21,7 +22,7 @@ const fill = 0.9
 // Returns nothing to draw if the maze is nobody's.
 pub fn draw(maze: Maze, net: Net, owner: Child?) -> Html {
   child = owner else return ""
-  panel = Panel.inside(net.outline(face_for(maze)), net.cell_size())
+  panel = panel_on(face_for(maze), maze, net)
   turn = svg.number(panel.along.y.atan2(panel.along.x).to_degrees())
   """
     <g id='name' fill='{violet}' transform='translate({svg.pair(panel.center)}) rotate({turn})'>
@@ -44,16 +45,37 @@ fn face_for(maze: Maze) -> Int {
     else panic("a solid has no faces")
 }
 
-// A rectangle to write in. `along` is the direction of its longer side, which is `extent.x` long.
-data Panel { center: Point, along: Point, extent: Point, cell_size: F64 }
+// A rectangle to write in.
+data Panel {
+  center: Point,
+  along: Point,  // the direction of the writing, and of `extent.x`
+  extent: Point,
+  gap: F64 = 0.0,  // how much has to stay clear above and below the center
+  cell_size: F64,
+}
 
-fn Panel.inside(face: [Point], cell_size: F64) -> Panel {
+fn panel_on(face: Int, maze: Maze, net: Net) -> Panel {
+  outline = net.outline(face)
+  if outline.size == 4 { return Panel.of_rectangle(outline, net.cell_size()) }
+
+  // The cell in the middle of a prism's end can hold a snake that's large enough to hide a name.
+  start = maze.passages.start
+  offset = artwork.cell_center(maze, net, start) - geometry.center(outline)
+  reach = 0.9 * artwork.picture_radius(maze, net, start)
+  Panel.in_polygon(outline, if offset.length() < reach { reach } else { 0.0 }, net.cell_size())
+}
+
+// The panel's corners are on the circle that fits in a regular polygon.
+fn Panel.in_polygon(face: [Point], gap: F64, cell_size: F64) -> Panel {
   center = geometry.center(face)
-  if face.size != 4 {
-    // This rectangle's corners are on the circle that fits in a regular polygon.
-    radius = geometry.side(face, 0).inset(center)
-    return Panel { center, along: vec2(1.0, 0.0), extent: vec2(1.6, 1.2) * radius, cell_size }
-  }
+  radius = geometry.side(face, 0).inset(center)
+  rise = gap + 0.6 * (radius - gap)
+  extent = vec2((radius * radius - rise * rise).sqrt(), rise) * 2.0
+  Panel { center, along: vec2(1.0, 0.0), extent, gap, cell_size }
+}
+
+fn Panel.of_rectangle(face: [Point], cell_size: F64) -> Panel {
+  center = geometry.center(face)
 
   // Of the longest sides, this one is the nearest to running from left to right.
   side = geometry.sides(face)
@@ -71,12 +93,12 @@ fn Panel.inside(face: [Point], cell_size: F64) -> Panel {
 // narrow.
 fn Panel.lines(self, child: Child) -> List<Html> {
   whole = @extent * fill
-  half = vec2(whole.x, whole.y / 2.0)
-  if typeset.size_to_fit(child.label(), whole) > typeset.size_to_fit(child.name, half) {
-    return [@line(child.label(), 0.0, whole)]
-  }
+  half = vec2(@extent.x, @extent.y / 2.0 - @gap) * fill
+  is_narrow = typeset.size_to_fit(child.label(), whole) > typeset.size_to_fit(child.name, half)
+  if is_narrow and @gap == 0.0 { return [@line(child.label(), 0.0, whole)] }
 
-  [@line("{child.number}.", -half.y / 2.0, half), @line(child.name, half.y / 2.0, half)]
+  offset = @gap + half.y / 2.0
+  [@line("{child.number}.", -offset, half), @line(child.name, offset, half)]
 }
 
 // Fills the room that's centered `offset` below the panel's center. A wall could strike out small

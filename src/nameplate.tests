@@ -86,3 +86,27 @@ test "a name keeps off the faces that the snake and the apple fill" (seed: u64) 
     expect printout.depth_in(naming.named_face(sheet), printout.picture_position(sheet, id)) < 0.0
   }
 }
+
+test "a name makes way for a snake in the middle of its face" {
+  solid = each(Solid.prism(5, 1, 1), :prism(10, 1, 1), :prism(8, 2, 3))
+  child = child_for(each(34..=40))
+  sheet = List
+      .filled_by(40, seed => kit_for(Recipe { solid, paper: :a4, seed: u64(seed) }, child).sheet)
+      .first_where(
+        page => printout.touches(
+          printout.middle_of(naming.named_face(page)),
+          printout.picture_position(page, "start"),
+        )
+      )
+    else panic("no route runs from end to end")
+  naming.check_face(sheet, "{child.number}. {child.name}")
+
+  // The snake's ink reaches 0.88 of its picture's radius up and down.
+  [scale, _, snake] = printout.points(
+    printout.between(printout.group(sheet, "start"), "matrix(", ")")[0]
+  ) else panic("the snake has no place")
+  for line in naming.on_face(sheet) {
+    (low, high) = printout.bounds(line.outline)
+    expect max(low.y - snake.y, snake.y - high.y) > 0.88 * scale.x
+  }
+}

@@ -62,6 +62,9 @@ fn run_class(first: Recipe, list: Path, folder: Path) {
   keys_path: Path = "{folder}/{stem}-keys.html"
   io.make_folders(folder)
 
+  // Two runs at once could leave one's sheets with the other's keys.
+  _lock = io.lock("{folder}/")
+
   // The list may have changed since the last run, so its sheets have to go before its keys do.
   io.remove(sheets_path)
   io.save(keys_path, keys)

@@ -214,3 +214,11 @@ test "a class's files are saved even if nobody reads the output" with scenarios 
     expect owners_in(owls_sheets) == owners_in(owls_keys)
   })
 }
+
+test "two lists of the same name, run at once, leave sheets and keys that match" with scenarios {
+  with_tool(() => {
+    write_file("owls.txt", "Ada\nBen")
+    write_file("other/owls.txt", "Cleo")
+    scenarios.check_concurrent(owls_command, "box 1 1 1 --seed 1 --class other/owls.txt")
+  })
+}

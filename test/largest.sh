@@ -25,3 +25,10 @@ code=0
 "$PROGRAM" box 132 132 132 --paper a0 --out refused || code=$?
 test "$code" = 2
 test ! -e refused
+
+# A class on the largest solid. slow/largest_class.sh has all 40 children.
+printf 'Ada\nBen\n' > owls.txt
+"$PROGRAM" box 131 131 131 --paper a0 --seed 1 --class owls.txt
+for pages in sheets keys; do
+  test "$(grep -c '^</svg>' "box-131-131-131-a0-seed1-owls-$pages.html")" = 2
+done

@@ -16,12 +16,17 @@ if ! print_file hello.html; then
   exit 0
 fi
 
-# Takes a paper's name, width and height. A PDF gives each page's size in points.
+# Prints each page's size in millimeters. A PDF gives them in points.
+page_sizes() {
+  grep -a /MediaBox printed.pdf | awk '{ printf "%.0f %.0f\n", $4 * 25.4 / 72, $5 * 25.4 / 72 }'
+}
+
+# Takes a paper's name, width and height.
 check() {
   "$PROGRAM" box 6 6 6 --paper "$1" --seed 1
   for page in sheet key; do
     print_file "box-6-6-6-$1-seed1-$page.svg"
-    sizes=$(grep -a /MediaBox printed.pdf | awk '{ printf "%.0f %.0f\n", $4 * 25.4 / 72, $5 * 25.4 / 72 }')
+    sizes=$(page_sizes)
     echo "the $1 $page prints on pages of:" $sizes
     test "$sizes" = "$2 $3"
   done
@@ -30,3 +35,24 @@ check() {
 check a4 210 297
 check letter 216 279
 check a0 841 1189
+
+# Takes the same, and then the number of children.
+check_class() {
+  seq "$4" | sed 's/^/Zoë /' > owls.txt
+  "$PROGRAM" box 4 4 4 --paper "$1" --seed 1 --class owls.txt > answer.txt
+  for pages in sheets keys; do
+    print_file "box-4-4-4-$1-seed1-owls-$pages.html"
+    sizes=$(page_sizes | uniq -c | awk '{ print $2, $3, $1 }')
+    echo "the $1 $pages print with this width, height and count:" $sizes
+    test "$sizes" = "$2 $3 $4"
+  done
+}
+
+check_class a4 210 297 1
+check_class a4 210 297 40
+check_class letter 216 279 40
+check_class tabloid 279 432 2
+check_class a3 297 420 2
+check_class a2 420 594 2
+check_class a1 594 841 2
+check_class a0 841 1189 2

@@ -1,0 +1,10 @@
+#!/bin/sh
+# Makes the largest class on the largest solid, which takes about a minute and saves 250 MB. Run it
+# in an empty folder, with the built program's path in PROGRAM.
+set -e
+
+seq 40 | sed 's/.*/Marie-Thérèse Núñez-Ångströmen/' > owls.txt
+"$PROGRAM" box 131 131 131 --paper a0 --seed 1 --class owls.txt
+for pages in sheets keys; do
+  test "$(grep -c '^</svg>' "box-131-131-131-a0-seed1-owls-$pages.html")" = 40
+done

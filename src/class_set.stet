@@ -23,7 +23,7 @@ pub fn make(first: Recipe, names: [Text]) -> List<Handout> {
 
     seed = first.seed +% u64(tried)
     carved = kit.maze_for(page.net, seed)
-    route = itinerary.of(carved)
+    route = itinerary.describe(first.solid, itinerary.doors_of(carved))
     if taken.has(route) { continue }
 
     child = Child { number: handouts.size + 1, name: names[handouts.size] }

@@ -3,7 +3,7 @@ import ./layout
 import ./turning
 
 fn itinerary_for(solid: Solid, seed: Int) -> Itinerary {
-  of(kit.maze_for(layout.arrange(solid, :a4).net, u64(seed)))
+  describe(solid, doors_of(kit.maze_for(layout.arrange(solid, :a4).net, u64(seed))))
 }
 
 test "a cube of six cells has ten routes, if mirror images count as two" {

@@ -54,6 +54,10 @@ fn read_names(list: Path) -> List<Text> {
 fn run_class(first: Recipe, list: Path, folder: Path) {
   claim before io.save { Console.print never called }
 
+  // A refused class saves and removes nothing.
+  claim before io.save { class_set.make returned _ }
+  claim before io.remove { class_set.make returned _ }
+
   handouts = class_set.make(first, read_names(list))
   stem = "{first.file_stem()}-{roster.class_name(list.display())}"
   sheets = booklet.bind(first.paper, "{stem}-sheets", handouts.map(each => each.kit.sheet))
@@ -64,11 +68,7 @@ fn run_class(first: Recipe, list: Path, folder: Path) {
 
   // Two runs at once could leave one's sheets with the other's keys.
   _lock = io.lock("{folder}/")
-
-  // The list may have changed since the last run, so its sheets have to go before its keys do.
-  io.remove(sheets_path)
-  io.save(keys_path, keys)
-  io.save(sheets_path, sheets)
+  replace_both(sheets_path, sheets, keys_path, keys)
 
   Console.print("Saved {sheets_path}")
   Console.print("Saved {keys_path}")
@@ -76,6 +76,18 @@ fn run_class(first: Recipe, list: Path, folder: Path) {
   for each in handouts {
     Console.print("{each.child.label()}: seed {each.seed}, route {each.kit.route_cells}")
   }
+}
+
+// The list may have changed since the last run, so that run's sheets have to go before its keys do.
+fn replace_both(sheets_path: Path, sheets: [u8], keys_path: Path, keys: [u8]) {
+  claim before io.save { io.remove(sheets_path, _) returned _ }
+  claim before io.save(path, _, _) {
+    identical(path, keys_path) or io.save(keys_path, keys, _) returned _
+  }
+
+  io.remove(sheets_path)
+  io.save(keys_path, keys)
+  io.save(sheets_path, sheets)
 }
 
 fn carry_out(options: Options) {

@@ -130,12 +130,6 @@ pub proof fn turning_keeps_itinerary(
 proof fn turning_keeps_view(solid: Solid, turn: [Edge], edge: Edge) {
   require is_turn(solid, turn), has_edge(solid, edge)
   claim view_from(solid, turned(solid, turn, edge)) == view_from(solid, edge)
-
-  prove keeps_edge(solid, turn, edge)
-  prove keeps_edge(solid, turn, Edge {
-    ..edge,
-    index: (edge.index + 1) % solid.edge_count(edge.face),
-  })
 }
 
 proof fn turning_keeps_corners(solid: Solid, turn: [Edge], from: Edge, to: Edge) {

@@ -6,8 +6,9 @@ import ./geometry { Point }
 // How far the baseline is below the middle of a line.
 pub const baseline_drop = 0.35
 
-// A line this high has room for two accents on a letter.
+// A line this high has room for one accent on a capital, and half of a second.
 const line_height = 1.4
+const accents_in_line = 1.5
 const accent_height = 0.3
 
 // Returns the largest font size at which a line fits in a rectangle.
@@ -20,13 +21,13 @@ pub fn width(text: Str) -> F64 { unicode.nfd(text).char_list().sum(char => advan
 
 // Further accents may pile up either above or below.
 pub fn height(text: Str) -> F64 {
-  var pile = 0, extra = 0
+  var pile = 0, tallest = 0
   for char in unicode.nfd(text).chars {
     pile = if unicode.category(char) == :nonspacing_mark { pile + 1 } else { 0 }
-    extra = max(extra, pile - 2)
+    tallest = max(tallest, pile)
   }
 
-  line_height + 2.0 * accent_height * F64(extra)
+  line_height + 2.0 * accent_height * max(F64(tallest) - accents_in_line, 0.0)
 }
 
 // These are close to Helvetica's and Arial's.

@@ -3,6 +3,9 @@
 ## Open questions about the spec
 - Which are a name's "control characters"? Unicode's: U+0000 to U+001F, and U+007F to U+009F.
   Invisible joiners and direction marks are allowed, since some Persian and Hebrew names need them.
+- Is a small name better than a hidden one? When a prism's ends are its largest faces, and one holds
+  the snake and the other the apple, a snake in the middle would hide a large name. So the number and
+  name go above and below it. On an end of one cell, as in `prism 6 1 1`, they're then about 3 mm high.
 
 ## Rules that always hold
 1. Every passage that reaches a seam meets its continuation when I fold the sheet.
@@ -28,7 +31,7 @@
   any of the tab shapes that are at least 1 mm deep.
 - The exit code is 2 for a wrong command line or a refused solid or class, and 1 if saving fails.
 - Saving is denied if `--out` goes through a link that's in the working folder and leads out of it.
-  The folder's real path works.
+  So is reading a `--class` list through one. The real path works.
 - A file's name has the solid, the paper and the seed, as in box-6-6-6-a4-seed12-key.svg, so a run
   only replaces the files of the same maze. The key is saved first, so no sheet lacks one.
 - The route crosses at least one cut seam, and may come back to a face that it has left.
@@ -48,5 +51,4 @@
 - A dot that begins a list's file name doesn't start an extension.
 - Of the faces with the largest area, a child's name goes on one with no snake or apple if it can,
   and otherwise on the snake's. The number goes above the name, or before it on a narrow face. A
-  name is never split over two lines. A snake in the middle of a prism's end would hide them, so they
-  go above and below it, even if that makes them small.
+  name is never split over two lines.

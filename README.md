@@ -3,14 +3,16 @@
 `mazebox` makes a maze that wraps around a paper box or prism. Children cut it out, fold and glue
 it, and then turn it in their hands to lead a snake to an apple. The only route goes over every face.
 
-Each run saves two SVG pages: a cutting **sheet** with glue tabs, and a flat **key** that shows the
-route, with matching letters wherever it leaves one cut edge and comes back at another.
+A run saves two SVG pages: a cutting **sheet** with glue tabs, and a flat **key** that shows the
+route, with matching letters wherever it leaves one cut edge and comes back at another. It can also
+make a named set for a whole class.
 
 ## Running it
 
     stet build -o tmp/mazebox
     tmp/mazebox box 6 6 6 --out tmp/mazes
     tmp/mazebox prism 6 4 5 --paper letter --seed 12 --out tmp/mazes
+    tmp/mazebox box 6 6 6 --class owls.txt --out tmp/mazes
 
 | Write | For |
 |-|-|
@@ -19,10 +21,31 @@ route, with matching letters wherever it leaves one cut edge and comes back at a
 | `--paper NAME` | a4 (the default), a3, a2, a1, a0, letter or tabloid |
 | `--seed N` | the same maze again, with the same solid and paper. Both pages show their seed |
 | `--out FOLDER` | where to save, if not in this folder |
+| `--class FILE` | a different maze for each name in the file |
 
 The solid is as large as the paper allows, so `box 6 6 6` makes a 6 cm cube with 1 cm cells. More
 cells make a harder maze. Open the sheet in a browser, and print it on thin card, at 100% and
 with no added margins.
+
+## A whole class
+Put a name on each line of a UTF-8 file. There can be 1 to 40 names, each of up to 30 code points and
+with no control characters. Blank lines, and spaces and tabs around a name, are ignored. Children are
+numbered from 1, so two may share a name. `box 6 6 6 --seed 1 --class owls.txt` prints:
+
+    Saved ./box-6-6-6-a4-seed1-owls-sheets.html
+    Saved ./box-6-6-6-a4-seed1-owls-keys.html
+    The cells are 10.0 mm wide.
+    1. Ada: seed 1, route 73
+    2. Ben: seed 2, route 74
+
+The last number counts the route's cells. Each file prints from a browser in one go, with a page for
+each child. Their number and name are in the heading, and on one of the solid's largest faces.
+
+Each child gets the next seed whose route isn't like an earlier child's. Two routes are alike if the
+solids can be turned so that both cross the same edges, at the same places, in the same order. If
+1,000 seeds give too few routes, the class is refused, so choose more cells. For a latecomer, add
+their name at the end, and run it again with the first seed. That replaces both files, and changes
+nobody else's maze.
 
 ## Limits
 - **Sides.** Every prism of over 54 sides is refused, on any paper, since its tabs would be too
@@ -45,6 +68,9 @@ make one for a solid that fits, and doesn't refuse it or panic, is only tested.
 | A net's seams have each pair of cut edges exactly once, and no fold. | That the edges which a net calls folds are the ones that lie together on the page. |
 | A layout is for the solid and the paper that were asked for, and the maze that's drawn on it is for the same solid. Each of its cut seams has exactly one tab, and no fold has any. Each tab's base is its edge, just where that layout's net has it. | A tab's shape, and that it overlaps nothing. |
 | Given the places where the route crosses a seam, the key gets two labels for each, at its exit and its entrance, numbered in that order. | Finding those places, turning the numbers into letters, and finding room for them. |
+| A class's set has one sheet and one key for each name, numbered in the list's order. They're drawn for that child, from the maze that their seed carves. | Reading the list, which seeds are chosen, that the pages match a single run's and show the name, and binding them into the two files. |
+| Given the places where each route crosses an edge, no turn of the solid makes one child's route into another's. | Finding those places, and that only routes which are alike get skipped. |
+| A refused class saves and removes no file. Otherwise the old sheets are removed before anything is saved, and the new sheets are only saved after the keys. | That this order survives a crash or a failing disk, and that two runs at once take turns. |
 | The program reports no saved file until it has finished saving, so a closed pipe can't cut that short. | That a crash or a failing disk leaves no sheet without its key. |
 
 ## What's checked on every run
@@ -68,10 +94,15 @@ and folds it in three dimensions along the dotted ones. It checks that:
 
 src/kit.tests runs that on generated solids on every paper, on prisms of up to 54 sides, and on the
 largest cube that fits on A0. test/printing.sh checks that Chromium, if it's installed, prints each
-page on one sheet of the right size. No other browser is tested.
+page on one sheet of the right size, and a class with no blank pages. No other browser is tested.
+
+Small boxes and ordinary prisms are checked to have their letters at full size. For a class,
+src/turning.tests compares routes by turning the folded solids, and src/naming.tests checks that a
+name stays inside the margins and its face, under the maze, in a shade between the faces' and the
+walls'. slow/largest_class.sh, which the gate doesn't run, makes 40 of the largest cube.
 
 ## The code
-src/kit.stet puts the steps together.
+src/kit.stet puts the steps together, and src/class_set.stet repeats them for each child.
 
 | Step | Modules in src/ |
 |-|-|
@@ -79,3 +110,5 @@ src/kit.stet puts the steps together.
 | Unfold it onto the paper, with tabs | net, tabs, layout, geometry |
 | Carve the maze | tour, maze, passages |
 | Draw the pages | sheet, key, letters, artwork, svg |
+| Read a class's list, and compare its routes | roster, itinerary |
+| Name each child's pages, and bind them | nameplate, typeset, booklet |

@@ -1,11 +1,11 @@
 # Notes
 
 ## Open questions about the spec
-- Which are a name's "control characters"? Unicode's: U+0000 to U+001F, and U+007F to U+009F.
-  Invisible joiners and direction marks are allowed, since some Persian and Hebrew names need them.
-- Is a small name better than a hidden one? When a prism's ends are its largest faces, and one holds
-  the snake and the other the apple, a snake in the middle would hide a large name. So the number and
-  name go above and below it. On an end of one cell, as in `prism 6 1 1`, they're then about 3 mm high.
+- What if two children keep the same seed, or seeds whose routes are alike? Any number may keep a
+  seed, but rules 9 and 11 can't then both hold. So the class is refused, with both lines' numbers.
+- What if the seed that's next to be dealt has a route like one that a later child keeps? It's
+  skipped, for rule 9, and counts as a try like any other skipped seed. So a latecomer who keeps a
+  seed can change the mazes of children who don't.
 
 ## Rules that always hold
 1. Every passage that reaches a seam meets its continuation when I fold the sheet.
@@ -24,6 +24,8 @@
    snake to apple, they cross the same edges at the same places in the same order. Mirroring isn't
    turning.
 10. However a run ends, no saved sheet lacks its key.
+11. A child with a seed on their line never gets any maze but that seed's.
+12. A list with no `: seed` in it gives the same answers and pages as before seeds could be kept.
 
 ## Other rules
 - A prism is upright, and its ends are regular polygons.
@@ -46,9 +48,15 @@
   goes on a face, over dead ends. If that isn't enough, they all shrink.
 - A class's old sheets are removed before its new keys are saved, since the list may have changed.
   So a run that's cut short can leave only keys. Class runs that save in one folder take turns.
-- A list is checked before the solid, and its names before their count. A line that isn't UTF-8 is
-  refused with both the file's name and "line N".
+- A list is checked before the solid, and its lines before their count. A line that isn't UTF-8 is
+  refused with both the file's name and "line N". Kept seeds are compared after the solid is checked.
+- A name's control characters are Unicode's: U+0000 to U+001F, and U+007F to U+009F. Invisible
+  joiners and direction marks are allowed, since some Persian and Hebrew names need them.
+- A kept seed may have leading zeros, which aren't printed, and needs no space after `: seed`.
+- When the 1,000 seeds run out, the number of routes that were found includes the kept ones.
 - A dot that begins a list's file name doesn't start an extension.
 - Of the faces with the largest area, a child's name goes on one with no snake or apple if it can,
   and otherwise on the snake's. The number goes above the name, or before it on a narrow face. A
   name is never split over two lines.
+- A small name is better than a hidden one. If a snake in the middle of a prism's end would hide
+  them, the number and name go above and below it. On an end of one cell they're then about 3 mm high.

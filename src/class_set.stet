@@ -3,6 +3,7 @@ import ./itinerary { Door, Itinerary, is_trail, turns_into }
 import ./kit { Kit, Recipe }
 import ./layout { Layout }
 import ./nameplate { Child }
+import ./roster { Entry }
 import ./solid { Edge, Solid }
 
 const max_seeds = 1000
@@ -15,50 +16,80 @@ pub fn OutOfSeeds.message(self) -> LogLine {
   "found only {@routes} different routes for {@children} children, so choose more cells"
 }
 
-pub fn make(first: Recipe, names: [Text]) -> List<Handout> {
-  hand_out(first, layout.arrange(first.solid, first.paper), names)
+// Two lines of the list keep seeds whose routes are alike, and neither child may have another maze.
+pub data AlikeSeeds { line: Int, earlier_line: Int }
+
+pub fn AlikeSeeds.message(self) -> LogLine {
+  "line {@line}: the seed's route is like line {@earlier_line}'s, so take the seed off one of them"
 }
 
-// Seeds are tried in order from the recipe's, so a child's maze doesn't depend on later names.
-fn hand_out(first: Recipe, page: Layout, names: [Text]) -> List<Handout> {
+// A set that's being made. It has a place for each child on the list, and knows whose each route
+// is.
+type Draft { places: List<Handout?>, owners: Map<Itinerary, Int> }
+
+pub fn make(first: Recipe, entries: [Entry]) -> List<Handout> {
+  hand_out(first, layout.arrange(first.solid, first.paper), entries)
+}
+
+fn hand_out(first: Recipe, page: Layout, entries: [Entry]) -> List<Handout> {
   proved require page.net.solid == first.solid and page.paper == first.paper
-  claim if succeeds { result.size == names.size and follows_list(result, names) }
+  claim if succeeds {
+    result.size == entries.size and follows_list(result, entries)
+  }
+
   claim if succeeds {
     every own in result { shows_its_seed(own, first, page) }
   }
 
   claim if succeeds { are_unalike(first.solid, result) }
 
-  var handouts = List<Handout>(), taken = List<Itinerary>()
-  for tried in 0..max_seeds {
-    // The itineraries all differ, and no turn changes one, so no two routes are alike.
-    invariant has_each_route_once(taken, first.solid, handouts)
+  var draft = Draft { places: List.filled(entries.size, none), owners: Map() }
 
-    if handouts.size == names.size { break }
-
-    seed = first.seed +% u64(tried)
-    carved = kit.maze_for(page.net, seed)
-    doors = itinerary.doors_of(carved)
-    route = itinerary.describe(first.solid, doors)
-    if taken.has(route) { continue }
-
-    child = Child { number: handouts.size + 1, name: names[handouts.size] }
-    pages = kit.draw(Recipe { ..first, seed }, page, carved, child)
-    taken.push(route)
-    handouts.push(Handout { child, seed, doors, kit: pages })
+  // Kept seeds go first, so that nobody is dealt a route that a later child already has.
+  for at, entry in entries {
+    seed = entry.seed else continue
+    if draft.offer(Recipe { ..first, seed }, page, at, entry.name) is some(owner) {
+      fail AlikeSeeds { line: entry.line, earlier_line: entries[owner].line }
+    }
   }
 
-  if handouts.size < names.size {
-    fail OutOfSeeds { routes: handouts.size, children: names.size }
+  // Seeds are tried in order from the recipe's, so a name that's added at the end changes no maze.
+  var tried = 0
+  for at, entry in entries {
+    while draft.places[at] is none {
+      if tried == max_seeds {
+        fail OutOfSeeds { routes: draft.owners.size, children: entries.size }
+      }
+
+      _ = draft.offer(Recipe { ..first, seed: first.seed +% u64(tried) }, page, at, entry.name)
+      tried += 1
+    }
   }
 
-  proof no_turn_matches(taken, first.solid, handouts)
+  var handouts = List<Handout>()
+  for place in take draft.places { handouts.push(place else panic("a child has no maze")) }
   handouts
 }
 
-spec fn follows_list(handouts: [Handout], names: [Text]) -> Bool {
-  handouts.size <= names.size
-    and every at, own in handouts { own.child.number == at + 1 and own.child.name == names[at] }
+// Gives the child at this place the recipe's maze, unless its route is like another child's. Then
+// it returns that child's place.
+fn Draft.offer(edit self, recipe: Recipe, page: Layout, at: Int, name: Str) -> Int? {
+  carved = kit.maze_for(page.net, recipe.seed)
+  doors = itinerary.doors_of(carved)
+  route = itinerary.describe(recipe.solid, doors)
+  if @owners.get(route) is some(owner) { return owner }
+
+  child = Child { number: at + 1, name }
+  pages = kit.draw(recipe, page, carved, child)
+  @owners[route] = at
+  @places[at] = Handout { child, seed: recipe.seed, doors, kit: pages }
+  none
+}
+
+spec fn follows_list(handouts: [Handout], entries: [Entry]) -> Bool {
+  handouts.size <= entries.size and every at, own in handouts {
+    own.child.number == at + 1 and own.child.name == entries[at].name
+  }
 }
 
 // The pages and the doors are those of the maze that a single run with this seed carves.

@@ -46,7 +46,7 @@ fn run(recipe: Recipe, folder: Path) {
 
 type RefusedList { message: LogLine }
 
-fn read_names(list: Path) -> List<Text> {
+fn read_entries(list: Path) -> List<roster.Entry> {
   contents = io.read(list) catch e { fail RefusedList { message: "{e}" } }
   roster.parse(contents) catch e { fail RefusedList { message: "{list}: {e.message()}" } }
 }
@@ -58,7 +58,7 @@ fn run_class(first: Recipe, list: Path, folder: Path) {
   claim before io.save { class_set.make returned _ }
   claim before io.remove { class_set.make returned _ }
 
-  handouts = class_set.make(first, read_names(list))
+  handouts = class_set.make(first, read_entries(list))
   stem = "{first.file_stem()}-{roster.class_name(list.display())}"
   sheets = booklet.bind(first.paper, "{stem}-sheets", handouts.map(each => each.kit.sheet))
   keys = booklet.bind(first.paper, "{stem}-keys", handouts.map(each => each.kit.key))
@@ -107,6 +107,7 @@ fn main() -> u8 {
     return match e {
       layout.Misfit(misfit) => io.report(2, "mazebox: {misfit.message}")
       RefusedList(refusal) => io.report(2, "mazebox: {refusal.message}")
+      class_set.AlikeSeeds(clash) => io.report(2, "mazebox: {clash.message()}")
       class_set.OutOfSeeds(shortage) => io.report(2, "mazebox: {shortage.message()}")
       io.Error(reason) => io.report(1, "mazebox: {reason}")
     }

@@ -7,6 +7,9 @@ const max_name_chars = 30
 const byte_order_mark = "\u{feff}"
 const padding = ascii_set(" \t")
 
+// A child's place on the list. They have a seed if they're keeping the maze that it makes.
+pub data Entry { line: Int, name: Text, seed: u64? = none }
+
 pub table Flaw | message: LogLine {
   not_utf8     | "the name isn't UTF-8"
   too_long     | "the name has more than 30 characters"
@@ -23,19 +26,19 @@ pub fn BadList.message(self) -> LogLine {
   }
 }
 
-pub fn parse(contents: [u8]) -> List<Text> {
-  var names = List<Text>(), line_number = 0
+pub fn parse(contents: [u8]) -> List<Entry> {
+  var entries = List<Entry>(), line_number = 0
   for line in (contents.strip_prefix(byte_order_mark) else contents).split('\n') {
     line_number += 1
     text = line.utf8() else fail BadList.bad_name(line_number, :not_utf8)
     name = text.trim_suffix("\r").trim_chars(padding)
     if name.is_empty() { continue }
     if flaw_in(name) is some(flaw) { fail BadList.bad_name(line_number, flaw) }
-    names.push(name)
+    entries.push(Entry { line: line_number, name })
   }
 
-  if not (1 <= names.size <= max_names) { fail BadList.bad_count(names.size) }
-  names
+  if not (1 <= entries.size <= max_names) { fail BadList.bad_count(entries.size) }
+  entries
 }
 
 fn flaw_in(name: Str) -> Flaw? {

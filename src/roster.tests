@@ -1,14 +1,16 @@
 const longest = "Marie-Thérèse Núñez-Ångströmen"
 
+fn names_in(list: Str) -> List<Text> { parse(list).map(entry => entry.name) }
+
 test "ignores a byte order mark, line endings, padding and blank lines" {
-  expect parse("\u{feff}Sam\r\n\r\n \tZoë O'Neil \r\nSam\r\n  \r\nKit & <Bo>\r\n{longest}")
+  expect names_in("\u{feff}Sam\r\n\r\n \tZoë O'Neil \r\nSam\r\n  \r\nKit & <Bo>\r\n{longest}")
     == ["Sam", "Zoë O'Neil", "Sam", "Kit & <Bo>", longest]
-  expect parse("  {longest}\t\r") == [longest]
+  expect names_in("  {longest}\t\r") == [longest]
 }
 
 test "keeps everything else as it's written" {
   name = each("Jo  Ann", "\u{a0}Jo", "Zoe\u{308}", "\u{feff}Jo", "علی\u{200c}رضا")
-  expect parse("Ada\n{name}\n") == ["Ada", name]
+  expect names_in("Ada\n{name}\n") == ["Ada", name]
 }
 
 test "counts a name's code points" {

@@ -136,6 +136,96 @@ test "every child has one sheet and its key, in the list's order" with scenarios
   })
 }
 
+test "a child keeps the seed on their line, and the others are dealt theirs" with scenarios {
+  (seed, list, children) = each(
+    (
+      "1",
+      "Ada\nBen: seed 500\nCleo\n",
+      "1. Ada: seed 1, route 73\n2. Ben: seed 500, route 72\n3. Cleo: seed 2, route 74\n",
+    ),
+    (
+      "18446744073709551615",
+      "Ada: seed 800\nBen\nCleo: seed 600\nDev\nEli\n",
+      """
+        1. Ada: seed 800, route 73
+        2. Ben: seed 18446744073709551615, route 73
+        3. Cleo: seed 600, route 73
+        4. Dev: seed 0, route 73
+        5. Eli: seed 1, route 73
+
+        """,
+    ),
+  )
+  with_tool(() => {
+    write_file("owls.txt", list)
+    expect run_command("box 6 6 6 --seed {seed} --class owls.txt") == CommandResult {
+      stdout: """
+        Saved ./box-6-6-6-a4-seed{seed}-owls-sheets.html
+        Saved ./box-6-6-6-a4-seed{seed}-owls-keys.html
+        The cells are 10.0 mm wide.
+        {children}
+        """,
+    }
+  })
+}
+
+test "the files are named for --seed even if every child keeps another" with scenarios {
+  with_tool(() => {
+    write_file("lists/year.3.txt", "Sam: seed 90210\nSam: seed 0\nZoë: seed 18446744073709551615\n")
+    command = "prism 6 4 5 --paper letter --seed 7 --class lists/year.3.txt --out print"
+    expect run_command(command) == CommandResult {
+      stdout: """
+        Saved print/prism-6-4-5-letter-seed7-year.3-sheets.html
+        Saved print/prism-6-4-5-letter-seed7-year.3-keys.html
+        The cells are 9.8 mm wide.
+        1. Sam: seed 90210, route 59
+        2. Sam: seed 0, route 58
+        3. Zoë: seed 18446744073709551615, route 57
+
+        """,
+    }
+
+    sheets = pages_in("print/prism-6-4-5-letter-seed7-year.3-sheets.html")
+    expect naming.heading(sheets[2])
+      == "Snake maze: prism 6 4 5, letter, seed 18446744073709551615 – 3. Zoë"
+  })
+}
+
+test "a kept seed is in its child's headings, and only their name is on the solid" with scenarios {
+  longest = "Marie-Thérèse Núñez-Ångströmen"
+  with_tool(() => {
+    write_file(
+      "owls.txt",
+      "\u{feff}{longest}: seed 314159\r\n\r\nTable 2: Owls\r\n \tKit & <Bo> \t: seed \t 42 \r\n"
+        + "Table 3: Wrens: seed 7000\r\nDev",
+    )
+    expect run_command("box 4 5 6 --seed 20 --class owls.txt") == CommandResult {
+      stdout: """
+        Saved ./box-4-5-6-a4-seed20-owls-sheets.html
+        Saved ./box-4-5-6-a4-seed20-owls-keys.html
+        The cells are 12.9 mm wide.
+        1. {longest}: seed 314159, route 52
+        2. Table 2: Owls: seed 20, route 51
+        3. Kit & <Bo>: seed 42, route 51
+        4. Table 3: Wrens: seed 7000, route 50
+        5. Dev: seed 21, route 51
+
+        """,
+    }
+
+    sheets = pages_in("box-4-5-6-a4-seed20-owls-sheets.html")
+    keys = pages_in("box-4-5-6-a4-seed20-owls-keys.html")
+    for (at, seed, label) in [(0, 314159, "1. {longest}"), (2, 42, "3. Kit & <Bo>")] {
+      for page in [sheets[at], keys[at]] {
+        expect naming.heading(page).ends_with("box 4 5 6, a4, seed {seed} – {label}")
+        naming.check_face(page, label)
+      }
+
+      inspection.check_all(sheets[at], keys[at])
+    }
+  })
+}
+
 test "a class's fresh seed makes the same set again" with scenarios {
   with_tool(() => {
     write_file("owls.txt", "Ada\nBen\n")
@@ -156,6 +246,7 @@ fn make_owls(list: Str) {
 }
 
 test "a refused class leaves the last run's files alone" with scenarios {
+  bad_seed = "the seed must be in digits, from 0 to 18446744073709551615"
   (list, copies, message) = each(
     (
       "Ada\n\nMarie-Thérèse Núñez-Ångströmens\nB\ten\n",
@@ -165,6 +256,23 @@ test "a refused class leaves the last run's files alone" with scenarios {
     ("Sam\n", 41, "\"owls.txt\": a class needs 1 to 40 names, and this list has 41"),
     ("\n", 1, "\"owls.txt\": a class needs 1 to 40 names, and this list has 0"),
     ("Sam\n", 11, "found only 10 different routes for 11 children, so choose more cells"),
+    ("Ada: seed 500\n\nBen: seed 18446744073709551616\n", 1, "\"owls.txt\": line 3: {bad_seed}"),
+    ("Ada\nBen: seed 12, route 74\nCleo: seed\n", 1, "\"owls.txt\": line 2: {bad_seed}"),
+    (
+      "Ada\nBen: seed 500\nCleo\n : seed 600\n",
+      1,
+      "\"owls.txt\": line 4: there's no name before the seed",
+    ),
+    (
+      "Ada: seed 500\nMarie-Thérèse Núñez-Ångströmens: seed 600\n",
+      1,
+      "\"owls.txt\": line 2: the name has more than 30 characters",
+    ),
+    (
+      "Ada\nBen: seed 500\n\n",
+      2,
+      "line 5: the seed's route is like line 2's, so take the seed off one of them",
+    ),
   )
   with_tool(() => {
     make_owls("Ada")

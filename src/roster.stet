@@ -1,4 +1,4 @@
-// Reads the list of a class, which has a name on each line.
+// Reads the list of a class, which has a name on each line, and perhaps a seed after it.
 import unicode
 
 const max_names = 40
@@ -6,22 +6,25 @@ const max_name_chars = 30
 
 const byte_order_mark = "\u{feff}"
 const padding = ascii_set(" \t")
+const seed_mark = ": seed"
 
 // A child's place on the list. They have a seed if they're keeping the maze that it makes.
-pub data Entry { line: Int, name: Text, seed: u64? = none }
+pub data Entry { line: Int, name: Text, seed: u64? }
 
 pub table Flaw | message: LogLine {
   not_utf8     | "the name isn't UTF-8"
   too_long     | "the name has more than 30 characters"
   has_control  | "the name has a control character in it"
+  no_name      | "there's no name before the seed"
+  bad_seed     | "the seed must be in digits, from 0 to 18446744073709551615"
 }
 
 // Lines count from 1, and include the blank ones.
-pub type BadList = bad_name(line: Int, flaw: Flaw) | bad_count(names: Int)
+pub type BadList = bad_line(line: Int, flaw: Flaw) | bad_count(names: Int)
 
 pub fn BadList.message(self) -> LogLine {
   match self {
-    :bad_name(line, flaw) => "line {line}: {flaw.message}"
+    :bad_line(line, flaw) => "line {line}: {flaw.message}"
     :bad_count(names) => "a class needs 1 to {max_names} names, and this list has {names}"
   }
 }
@@ -30,18 +33,27 @@ pub fn parse(contents: [u8]) -> List<Entry> {
   var entries = List<Entry>(), line_number = 0
   for line in (contents.strip_prefix(byte_order_mark) else contents).split('\n') {
     line_number += 1
-    text = line.utf8() else fail BadList.bad_name(line_number, :not_utf8)
-    name = text.trim_suffix("\r").trim_chars(padding)
-    if name.is_empty() { continue }
-    if flaw_in(name) is some(flaw) { fail BadList.bad_name(line_number, flaw) }
-    entries.push(Entry { line: line_number, name })
+    text = line.utf8() else fail BadList.bad_line(line_number, :not_utf8)
+    written = text.trim_suffix("\r").trim_chars(padding)
+    if not written.is_empty() { entries.push(parse_entry(line_number, written)) }
   }
 
   if not (1 <= entries.size <= max_names) { fail BadList.bad_count(entries.size) }
   entries
 }
 
+fn parse_entry(line: Int, text: Str) -> Entry {
+  (before, after) = text.cut_text(seed_mark)
+  name = before.trim_chars(padding)
+  if flaw_in(name) is some(flaw) { fail BadList.bad_line(line, flaw) }
+
+  digits = after else return Entry { line, name, seed: none }
+  seed = digits.trim_chars(padding).to_u64() else fail BadList.bad_line(line, :bad_seed)
+  Entry { line, name, seed }
+}
+
 fn flaw_in(name: Str) -> Flaw? {
+  if name.is_empty() { return :no_name }
   if name.char_count() > max_name_chars { return :too_long }
   if name.chars.any(char => unicode.category(char) == :control) { :has_control } else { none }
 }

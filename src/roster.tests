@@ -15,18 +15,18 @@ test "keeps everything else as it's written" {
 
 test "counts a name's code points" {
   expect parse("🐍".repeat(30)).size == 1
-  expect parse("e\u{308}".repeat(15) + "e") fails BadList.bad_name(1, :too_long)
+  expect parse("e\u{308}".repeat(15) + "e") fails BadList.bad_line(1, :too_long)
 }
 
 test "reports the first bad name, counting blank lines" {
-  expect parse("Ada\n\n{longest}s\nB\ten\n") fails BadList.bad_name(3, :too_long)
-  expect parse(concat(["\r\nZo", [0xeb], "\nB\ten"])) fails BadList.bad_name(2, :not_utf8)
-  expect parse("Sam\n".repeat(44) + "B\ten") fails BadList.bad_name(45, :has_control)
+  expect parse("Ada\n\n{longest}s\nB\ten\n") fails BadList.bad_line(3, :too_long)
+  expect parse(concat(["\r\nZo", [0xeb], "\nB\ten"])) fails BadList.bad_line(2, :not_utf8)
+  expect parse("Sam\n".repeat(44) + "B\ten") fails BadList.bad_line(45, :has_control)
 }
 
 test "refuses a control character anywhere in a name" {
   line = each("B\ten", "Ada\rBen", "Ben\r\r", "Ben\r ", "\u{0}", "\u{c}Ben", "B\u{7f}", "B\u{85}")
-  expect parse("{line}\n") fails BadList.bad_name(1, :has_control)
+  expect parse("{line}\n") fails BadList.bad_line(1, :has_control)
 }
 
 test "takes 1 to 40 names" {
@@ -34,6 +34,46 @@ test "takes 1 to 40 names" {
   expect parse("Sam\n".repeat(41)) fails BadList.bad_count(41)
   expect parse(each("", "\u{feff}", " \r\n\t\n")) fails BadList.bad_count(0)
 }
+
+test "reads the seed after a name, however they're padded" (seed: u64) {
+  gap = each("", " ", "\t \t")
+  name = each("Ben", longest, "Table 3: Wrens", "Ben:")
+  expect parse("Ada\n\n{gap}{name}{gap}: seed{gap}{seed}{gap}\r\n")
+    == [Entry { line: 1, name: "Ada", seed: none }, Entry { line: 3, name, seed }]
+}
+
+expect parse("Ben: seed {"0".repeat(40)}7")[0].seed == 7
+
+test "any other colon is part of a name" {
+  name = each("Table 2: Owls", "Ben:seed 5", "Ben: Seed 5", "Ben:  seed 5", ": see")
+  expect parse(name) == [Entry { line: 1, name, seed: none }]
+  expect parse("Ben:\tseed 5") fails BadList.bad_line(1, :has_control)
+}
+
+test "refuses all but a seed's digits after the first `: seed`" {
+  rest = each(
+    "",
+    "ling",
+    " -1",
+    " +1",
+    " 1 2",
+    " 1_000",
+    " 0x1",
+    " ٥",
+    "\u{a0}5",
+    " 5\r\r",
+    " 1: seed 2",
+  )
+  expect parse("Ada\nBen: seed{rest}\n") fails BadList.bad_line(2, :bad_seed)
+}
+
+test "the name before a seed is checked as any other is" {
+  expect parse("{longest}s: seed 1") fails BadList.bad_line(1, :too_long)
+  expect parse("Ben\r: seed 1") fails BadList.bad_line(1, :has_control)
+  expect parse(each(": seed 1", " \t: seed 1", ": seed")) fails BadList.bad_line(1, :no_name)
+}
+
+expect parse("Sam: seed 1\n".repeat(41)) fails BadList.bad_count(41)
 
 expect ["owls.txt", "lists/year.3.txt", "/a.b/owls", "../.owls", ".owls.txt"].map(
   path => class_name(path)

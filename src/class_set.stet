@@ -23,8 +23,7 @@ pub fn AlikeSeeds.message(self) -> LogLine {
   "line {@line}: the seed's route is like line {@earlier_line}'s, so take the seed off one of them"
 }
 
-// A set that's being made. It has a place for each child on the list, and knows whose each route
-// is.
+// A set that's being made, with a place for each child, and the place that has each route.
 type Draft { places: List<Handout?>, owners: Map<Itinerary, Int> }
 
 pub fn make(first: Recipe, entries: [Entry]) -> List<Handout> {
@@ -41,54 +40,92 @@ fn hand_out(first: Recipe, page: Layout, entries: [Entry]) -> List<Handout> {
     every own in result { shows_its_seed(own, first, page) }
   }
 
+  claim if succeeds { keeps_seeds(result, entries) }
   claim if succeeds { are_unalike(first.solid, result) }
 
   var draft = Draft { places: List.filled(entries.size, none), owners: Map() }
 
   // Kept seeds go first, so that nobody is dealt a route that a later child already has.
   for at, entry in entries {
+    invariant is_sound(draft, first, page, entries)
+    invariant every done in 0..at { entries[done].seed is none or draft.places[done] is not none }
+
     seed = entry.seed else continue
-    if draft.offer(Recipe { ..first, seed }, page, at, entry.name) is some(owner) {
+    if draft.offer(first, page, entries, at, seed) is some(owner) {
       fail AlikeSeeds { line: entry.line, earlier_line: entries[owner].line }
     }
   }
 
   // Seeds are tried in order from the recipe's, so a name that's added at the end changes no maze.
   var tried = 0
-  for at, entry in entries {
+  for at in 0..entries.size {
+    invariant is_sound(draft, first, page, entries) and has_every_kept_seed(draft, entries)
+
     while draft.places[at] is none {
+      invariant is_sound(draft, first, page, entries) and has_every_kept_seed(draft, entries)
+
       if tried == max_seeds {
         fail OutOfSeeds { routes: draft.owners.size, children: entries.size }
       }
 
-      _ = draft.offer(Recipe { ..first, seed: first.seed +% u64(tried) }, page, at, entry.name)
+      _ = draft.offer(first, page, entries, at, first.seed +% u64(tried))
       tried += 1
     }
   }
 
   var handouts = List<Handout>()
-  for place in take draft.places { handouts.push(place else panic("a child has no maze")) }
+  spec full = draft
+  for at, place in take draft.places {
+    invariant handouts.size == at
+      and every done in 0..at { identical(full.places[done], some(handouts[done])) }
+
+    handouts.push(place else panic("a child has no maze"))
+  }
+
+  proof no_turn_matches(full.owners, first.solid, handouts)
   handouts
 }
 
-// Gives the child at this place the recipe's maze, unless its route is like another child's. Then
+// Gives the child at this place this seed's maze, unless its route is like another child's. Then
 // it returns that child's place.
-fn Draft.offer(edit self, recipe: Recipe, page: Layout, at: Int, name: Str) -> Int? {
-  carved = kit.maze_for(page.net, recipe.seed)
+fn Draft.offer(
+  edit self,
+  first: Recipe,
+  page: Layout,
+  entries: [Entry],
+  at: Int,
+  seed: u64,
+) -> Int? {
+  proved require page.net.solid == first.solid and is_sound(self, first, page, entries)
+  proved require 0 <= at < entries.size and (entries[at].seed is none or entries[at].seed == seed)
+  claim is_sound(self, first, page, entries)
+  claim if result is none { @places[at] is not none }
+  claim every other in 0..entries.size {
+    (old @places)[other] is none or @places[other] is not none
+  }
+
+  carved = kit.maze_for(page.net, seed)
   doors = itinerary.doors_of(carved)
-  route = itinerary.describe(recipe.solid, doors)
+  route = itinerary.describe(first.solid, doors)
   if @owners.get(route) is some(owner) { return owner }
 
-  child = Child { number: at + 1, name }
-  pages = kit.draw(recipe, page, carved, child)
+  child = Child { number: at + 1, name: entries[at].name }
+  pages = kit.draw(Recipe { ..first, seed }, page, carved, child)
   @owners[route] = at
-  @places[at] = Handout { child, seed: recipe.seed, doors, kit: pages }
+  @places[at] = Handout { child, seed, doors, kit: pages }
   none
 }
 
 spec fn follows_list(handouts: [Handout], entries: [Entry]) -> Bool {
   handouts.size <= entries.size and every at, own in handouts {
     own.child.number == at + 1 and own.child.name == entries[at].name
+  }
+}
+
+// A child with a seed on their line has that seed.
+spec fn keeps_seeds(handouts: [Handout], entries: [Entry]) -> Bool {
+  handouts.size == entries.size and every at, entry in entries {
+    if entry.seed is some(seed) { handouts[at].seed == seed }
   }
 }
 
@@ -112,24 +149,40 @@ spec fn are_unalike(solid: Solid, handouts: [Handout]) -> Bool {
   }
 }
 
-spec fn has_each_route_once(taken: [Itinerary], solid: Solid, handouts: [Handout]) -> Bool {
-  taken.size == handouts.size and every at, own in handouts {
-    is_trail(solid, own.doors)
-      and itinerary.describe(solid, own.doors) returns _
-      and taken[at] == itinerary.describe(solid, own.doors)
-      and every earlier in 0..at { taken[earlier] != taken[at] }
+// Each place that's been filled has the right child, their maze, and a route of their own.
+spec fn is_sound(draft: Draft, first: Recipe, page: Layout, entries: [Entry]) -> Bool {
+  draft.places.size == entries.size and every at, place in draft.places {
+    if place is some(own) {
+      own.child.number == at + 1
+        and own.child.name == entries[at].name
+        and (entries[at].seed is none or entries[at].seed == own.seed)
+        and shows_its_seed(own, first, page)
+        and owns_route(draft.owners, first.solid, at, own)
+    }
   }
 }
 
-proof fn no_turn_matches(taken: [Itinerary], solid: Solid, handouts: [Handout]) {
-  require has_each_route_once(taken, solid, handouts)
+spec fn has_every_kept_seed(draft: Draft, entries: [Entry]) -> Bool {
+  draft.places.size == entries.size
+    and every at, entry in entries { entry.seed is none or draft.places[at] is not none }
+}
+
+spec fn owns_route(owners: Map<Itinerary, Int>, solid: Solid, at: Int, own: Handout) -> Bool {
+  is_trail(solid, own.doors)
+    and itinerary.describe(solid, own.doors) returns _
+    and owners.get(itinerary.describe(solid, own.doors)) == at
+}
+
+// An itinerary has one owner, and no turn changes it, so no two routes are alike.
+proof fn no_turn_matches(owners: Map<Itinerary, Int>, solid: Solid, handouts: [Handout]) {
+  require every at, own in handouts { owns_route(owners, solid, at, own) }
   claim are_unalike(solid, handouts)
 
   prove every one: Int, other: Int, turn: List<Edge> {
     if 0 <= one < handouts.size
         and 0 <= other < handouts.size
         and turns_into(solid, turn, handouts[one].doors, handouts[other].doors) {
-      taken[one] == taken[other]
+      one == other
     }
   } by {
     itinerary.turning_keeps_itinerary(solid, turn, handouts[one].doors, handouts[other].doors)

@@ -62,8 +62,6 @@ fn hand_out(first: Recipe, page: Layout, entries: [Entry]) -> List<Handout> {
     invariant is_sound(draft, first, page, entries) and has_every_kept_seed(draft, entries)
 
     while draft.places[at] is none {
-      invariant is_sound(draft, first, page, entries) and has_every_kept_seed(draft, entries)
-
       if tried == max_seeds {
         fail OutOfSeeds { routes: draft.owners.size, children: entries.size }
       }

@@ -3,7 +3,9 @@
 # in an empty folder, with the built program's path in PROGRAM.
 set -e
 
-seq 40 | sed 's/.*/Marie-Thérèse Núñez-Ångströmen/' > owls.txt
+# The last 20 children keep a seed.
+seq 20 | sed 's/.*/Marie-Thérèse Núñez-Ångströmen/' > owls.txt
+seq 10 29 | sed 's/^/Marie-Thérèse Núñez-Ångströmen: seed 184467440737095515/' >> owls.txt
 "$PROGRAM" box 131 131 131 --paper a0 --seed 1 --class owls.txt
 for pages in sheets keys; do
   test "$(grep -c '^</svg>' "box-131-131-131-a0-seed1-owls-$pages.html")" = 40

@@ -32,3 +32,9 @@ printf 'Ada\nBen\n' > owls.txt
 for pages in sheets keys; do
   test "$(grep -c '^</svg>' "box-131-131-131-a0-seed1-owls-$pages.html")" = 2
 done
+
+# The same, with the largest seed kept.
+printf 'Ada\nBen: seed 18446744073709551615\n' > wrens.txt
+"$PROGRAM" box 131 131 131 --paper a0 --seed 1 --class wrens.txt > answer.txt
+grep -q '^1. Ada: seed 1,' answer.txt
+grep -q '^2. Ben: seed 18446744073709551615,' answer.txt

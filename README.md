@@ -47,6 +47,27 @@ solids can be turned so that both cross the same edges, at the same places, in t
 their name at the end, and run it again with the first seed. That replaces both files, and changes
 nobody else's maze.
 
+### Keeping a maze when the list changes
+Sorting the list, or taking a child off it, gives other children new mazes. To let a child keep
+theirs, copy the seed from their sheet's heading into the list, and use the same solid and paper:
+
+    Ada
+    Ben: seed 500
+    Cleo
+
+Ben keeps seed 500, and doesn't use up a turn, so with `--seed 1` Ada gets 1 and Cleo gets 2. Any
+number of children may keep a seed, so copy one for every sheet that's already printed. Children are
+still numbered by their place in the list, so match an old sheet to its new key by the seed. The
+files' names still have `--seed`, or the fresh seed.
+
+The name is what comes before the first `: seed`, and all that follows must be digits, from 0 to
+18446744073709551615. Spaces and tabs around either are ignored, and any other colon is part of the
+name. A line with no name, or no such number, is refused.
+
+Routes still all differ. Nobody is dealt one that's like a kept one, wherever that is in the list, so
+a latecomer who brings a seed can change the maze of a child who has none. If two kept seeds are the
+same, or their routes are alike, the class is refused, and the message gives both lines.
+
 ## Limits
 - **Sides.** Every prism of over 54 sides is refused, on any paper, since its tabs would be too
   slender to cut and glue. So are some flat ones from 32 sides up, such as `prism 32 1 1` on A4.
@@ -68,8 +89,9 @@ make one for a solid that fits, and doesn't refuse it or panic, is only tested.
 | A net's seams have each pair of cut edges exactly once, and no fold. | That the edges which a net calls folds are the ones that lie together on the page. |
 | A layout is for the solid and the paper that were asked for, and the maze that's drawn on it is for the same solid. Each of its cut seams has exactly one tab, and no fold has any. Each tab's base is its edge, just where that layout's net has it. | A tab's shape, and that it overlaps nothing. |
 | Given the places where the route crosses a seam, the key gets two labels for each, at its exit and its entrance, numbered in that order. | Finding those places, turning the numbers into letters, and finding room for them. |
-| A class's set has one sheet and one key for each name, numbered in the list's order. They're drawn for that child, from the maze that their seed carves. | Reading the list, which seeds are chosen, that the pages match a single run's and show the name, and binding them into the two files. |
-| Given the places where each route crosses an edge, no turn of the solid makes one child's route into another's. | Finding those places, and that only routes which are alike get skipped. |
+| A class's set has one sheet and one key for each name, numbered in the list's order. They're drawn for that child, from the maze that their seed carves. | Reading the list, which seeds are dealt, that the pages match a single run's and show the name, and binding them into the two files. |
+| Given the seed that's read from a child's line, any set that's made gives them that seed's maze. | Reading the seed, and that kept seeds are only refused if their routes are alike. |
+| Given the places where each route crosses an edge, no turn of the solid makes one child's route into another's, whether their seeds were kept or dealt. | Finding those places, and that only routes which are alike get skipped. |
 | A refused class saves and removes no file. Otherwise the old sheets are removed before anything is saved, and the new sheets are only saved after the keys. | That this order survives a crash or a failing disk, and that two runs at once take turns. |
 | The program reports no saved file until it has finished saving, so a closed pipe can't cut that short. | That a crash or a failing disk leaves no sheet without its key. |
 
@@ -97,8 +119,9 @@ largest cube that fits on A0. test/printing.sh checks that Chromium, if it's ins
 page on one sheet of the right size, and a class with no blank pages. No other browser is tested.
 
 Small boxes and ordinary prisms are checked to have their letters at full size. For a class,
-src/turning.tests compares routes by turning the folded solids, and src/naming.tests checks that a
-name stays inside the margins and its face, under the maze, in a shade between the faces' and the
+src/turning.tests compares routes by turning the folded solids, and src/class_set.tests uses that to
+choose the seeds as a teacher would by hand, with and without kept ones. src/naming.tests checks that
+a name stays inside the margins and its face, under the maze, in a shade between the faces' and the
 walls'. slow/largest_class.sh, which the gate doesn't run, makes 40 of the largest cube.
 
 ## The code

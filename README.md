@@ -77,23 +77,33 @@ same, or their routes are alike, the class is refused, and the message gives bot
   a maze is still made, so choose larger paper if its key is hard to read.
 
 ## What's proved
-These hold for every maze that the program makes, up to the point where it's drawn. That it does
-make one for a solid that fits, and doesn't refuse it or panic, is only tested.
+The proofs are about mazes and sets that do get made, before they're drawn. So two things are only
+tested throughout: that the pages show what was worked out, and that a good solid or class is made,
+with no refusal or panic.
 
-| Proved | Where the proof stops, and tests take over |
+| Proved | Only tested |
 |-|-|
-| There is exactly one route from the start to the finish through the maze's passages. | That the printed walls leave just those passages open. |
-| That route has a cell on every face of the solid. | Where each cell lies on its face. |
-| A passage only leads from one of the solid's cells to one of that cell's neighbors. | That cells which are listed as neighbors really touch. |
-| Each edge of the solid pairs with one edge of another face, which has as many cells along it. A wall that's open from one side is open from the other. | That the cells along the two edges line up. |
-| A net's seams have each pair of cut edges exactly once, and no fold. | That the edges which a net calls folds are the ones that lie together on the page. |
-| A layout is for the solid and the paper that were asked for, and the maze that's drawn on it is for the same solid. Each of its cut seams has exactly one tab, and no fold has any. Each tab's base is its edge, just where that layout's net has it. | A tab's shape, and that it overlaps nothing. |
-| Given the places where the route crosses a seam, the key gets two labels for each, at its exit and its entrance, numbered in that order. | Finding those places, turning the numbers into letters, and finding room for them. |
-| A class's set has one sheet and one key for each name, numbered in the list's order. They're drawn for that child, from the maze that their seed carves. | Reading the list, which seeds are dealt, that the pages match a single run's and show the name, and binding them into the two files. |
-| Given the seed that's read from a child's line, any set that's made gives them that seed's maze. | Reading the seed, and that kept seeds are only refused if their routes are alike. |
-| Given the places where each route crosses an edge, no turn of the solid makes one child's route into another's, whether their seeds were kept or dealt. | Finding those places, and that only routes which are alike get skipped. |
-| A refused class saves and removes no file. Otherwise the old sheets are removed before anything is saved, and the new sheets are only saved after the keys. | That this order survives a crash or a failing disk, and that two runs at once take turns. |
-| The program reports no saved file until it has finished saving, so a closed pipe can't cut that short. | That a crash or a failing disk leaves no sheet without its key. |
+| There is exactly one route from the snake to the apple. | That the printed walls leave just the maze's passages open. |
+| That route has a cell on every face. | Where each cell lies on its face. |
+| A passage only joins cells that are listed as neighbors. | That those cells really touch. |
+| Each edge of a face meets just one edge of another, with as many cells along it. A wall that's open from one side is open from the other. | That the cells along the two edges line up. |
+| The solid is laid out for the size and paper that were asked for, and its maze is for the same solid. | That it fits on the paper. |
+| Each cut seam has exactly one glue tab, joined to one of its two edges. No fold has any. | That the faces at a fold lie together on the page. A tab's shape, and that it overlaps nothing. |
+| Each seam crossing that's found on the route gets two marks for the key, where it leaves and where it comes back, numbered in order. | Finding the crossings, turning the numbers into letters, and finding room for them. |
+
+For a class, reading the names and seeds from the list is only tested. So is that a seed gives the
+same maze as in a single run, or on an old sheet with the same solid and paper.
+
+| Proved | Only tested |
+|-|-|
+| Each child gets one sheet and one key, numbered in the list's order, and both are drawn from their seed's maze. | Which seeds are dealt, that the pages show the right name and seed, and binding them into the two files. |
+| A child who keeps a seed gets that seed's maze, and no other. | That kept seeds are only refused if their routes are alike. |
+| No two children's routes are alike, however the solids are turned, whether their seeds were kept or dealt. This goes by the edge crossings that are found on each route. | Finding those crossings, and that a seed is only skipped if its route is like another. |
+| A refused class saves and removes no file. | |
+| The step that replaces a class's files removes the old sheets, then saves the keys, and only then saves the sheets. | That this step is given the right pages and file names, and that two runs at once take turns. |
+
+In any run, it's proved that "Saved" isn't printed until saving is over, so a closed pipe can't cut
+the saving short. That a crash or a failing disk leaves no sheet without its key is only tested.
 
 ## What's checked on every run
 - The route crosses a cut seam. If it doesn't, the maze is carved again.

@@ -330,3 +330,36 @@ test "two lists of the same name, run at once, leave sheets and keys that match"
     scenarios.check_concurrent(owls_command, "box 1 1 1 --seed 1 --class other/owls.txt")
   })
 }
+
+test "a mistyped seed is refused, with how to write it" with scenarios {
+  (list, line) = each(
+    ("Ada\nBen: Seed 500\n", 2),
+    ("Ada\nBen:seed 500\n", 2),
+    ("Ada\nBen seed 500\n", 2),
+    ("Ada\nBen:  seed 500\n", 2),
+    ("Ada: seed 500\n\nBen:\u{a0}seed 7\nCleo seed 8\n", 3),
+  )
+  message = "the name looks like a mistyped seed, so to keep one, write it as in `Ben: seed 500`"
+  with_tool(() => {
+    write_file("owls.txt", list)
+    expect run_command("box 6 6 6 --seed 1 --class owls.txt")
+      == CommandResult { exit_code: 2, stderr: "mazebox: \"owls.txt\": line {line}: {message}\n" }
+  })
+}
+
+test "a name may have `seed` in it, if no number comes next" with scenarios {
+  with_tool(() => {
+    write_file("owls.txt", "Seedlings 2\nTable 3: Seed\nSeed: seed 500\n")
+    expect run_command("box 6 6 6 --seed 1 --class owls.txt") == CommandResult {
+      stdout: """
+        Saved ./box-6-6-6-a4-seed1-owls-sheets.html
+        Saved ./box-6-6-6-a4-seed1-owls-keys.html
+        The cells are 10.0 mm wide.
+        1. Seedlings 2: seed 1, route 73
+        2. Table 3: Seed: seed 2, route 74
+        3. Seed: seed 500, route 72
+
+        """,
+    }
+  })
+}

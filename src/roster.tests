@@ -50,6 +50,46 @@ test "any other colon is part of a name" {
   expect parse("Ben:\tseed 5") fails BadList.bad_line(1, :has_control)
 }
 
+fn spelled(capitals: [Bool; 4]) -> Text {
+  List.filled_by(4, at => (if capitals[at] { "SEED" } else { "seed" })[at..at + 1] + "").join("")
+}
+
+type Gap = List<Char> where it.size <= 4
+
+// Returns what a teacher might type or paste between two words, which has no letter from A to Z.
+fn typed(gap: Gap) -> Text {
+  gap.filter(char => char is not 'a'..='z' | 'A'..='Z' | '\n').map(char => "{char}").join("")
+}
+
+test "however a seed is typed, it's kept or refused, and is never part of a name" (
+  capitals: [Bool; 4],
+  before: Gap,
+  after: Gap,
+  seed: u64,
+) {
+  name = each("", "Ben", "Ben: ", "Seedlings", longest)
+  line = "{name}{typed(before)}{spelled(capitals)}{typed(after)}{seed}"
+  if line.contains(": seed") {
+    entries = parse(line) catch BadList.bad_line(1, _) { return }
+    expect entries[0].seed is not none
+  } else {
+    expect parse(each(line, "{line}: seed 7")) fails BadList.bad_line(1, flaw)
+      and flaw.message.contains("Ben: seed 500")
+  }
+}
+
+type Letter = Char where it is 'a'..='z' | 'A'..='Z'
+
+test "`seed` is part of a name if a letter comes before the next digit" (
+  capitals: [Bool; 4],
+  letter: Letter,
+  number: u16,
+) {
+  word = spelled(capitals)
+  name = each("{word}{letter}{number}", "{word} - {letter} {number}", "{number} {word}", "{word} ٥")
+  expect parse(name) == [Entry { line: 1, name, seed: none }]
+}
+
 test "refuses all but a seed's digits after the first `: seed`" {
   rest = each(
     "",

@@ -25,7 +25,8 @@
    turning.
 10. However a run ends, no saved sheet lacks its key.
 11. A child with a seed on their line never gets any maze but that seed's.
-12. A list with no `: seed` in it gives the same answers and pages as before seeds could be kept.
+12. A list with no `: seed` in it gives the same answers and pages as before seeds could be kept,
+    unless a name in it looks like a mistyped seed.
 
 ## Other rules
 - A prism is upright, and its ends are regular polygons.
@@ -52,6 +53,8 @@
   refused with both the file's name and "line N". Kept seeds are compared after the solid is checked.
 - A name's control characters are Unicode's: U+0000 to U+001F, and U+007F to U+009F. Invisible
   joiners and direction marks are allowed, since some Persian and Hebrew names need them.
+- A name that looks like a mistyped seed is refused as that, even if it's also too long or has a
+  control character, and even if a proper `: seed` follows it.
 - A kept seed may have leading zeros, which aren't printed, and needs no space after `: seed`.
 - When the 1,000 seeds run out, the number of routes that were found includes the kept ones.
 - A dot that begins a list's file name doesn't start an extension.

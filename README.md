@@ -62,13 +62,16 @@ files' names still have `--seed`, or the fresh seed.
 
 The name is what comes before the first `: seed`, and all that follows must be digits, from 0 to
 18446744073709551615. Spaces and tabs around either are ignored, and any other colon is part of the
-name. A line with no name, or no such number, is refused.
+name. A line with no name, or no such number, is refused. So is a mistyped seed, as Limits says.
 
 Routes still all differ. Nobody is dealt one that's like a kept one, wherever that is in the list, so
 a latecomer who brings a seed can change the maze of a child who has none. If two kept seeds are the
 same, or their routes are alike, the class is refused, and the message gives both lines.
 
 ## Limits
+- **Names.** A name is refused if `seed`, in any capitals, is followed in it by a digit 0 to 9, with
+  no letter A to Z between. That catches a mistyped seed, such as `Ben: Seed 500` or `Ben seed 500`,
+  but `Linseed 2` too. `Seedlings 2` is a name.
 - **Sides.** Every prism of over 54 sides is refused, on any paper, since its tabs would be too
   slender to cut and glue. So are some flat ones from 32 sides up, such as `prism 32 1 1` on A4.
 - **Small letters.** A key's letters are on disks 5.6 mm wide, which may sit on dead ends, and shrink

@@ -16,6 +16,7 @@ pub table Flaw | message: LogLine {
   too_long     | "the name has more than 30 characters"
   has_control  | "the name has a control character in it"
   no_name      | "there's no name before the seed"
+  seed_in_name | "the name looks like a mistyped seed, so to keep one, write it as in `Ben: seed 500`"
   bad_seed     | "the seed must be in digits, from 0 to 18446744073709551615"
 }
 
@@ -54,8 +55,18 @@ fn parse_entry(line: Int, text: Str) -> Entry {
 
 fn flaw_in(name: Str) -> Flaw? {
   if name.is_empty() { return :no_name }
+
+  // This comes before the rest, since a mistyped seed can also make a name too long.
+  if has_seed_in_it(name) { return :seed_in_name }
   if name.char_count() > max_name_chars { return :too_long }
   if name.chars.any(char => unicode.category(char) == :control) { :has_control } else { none }
+}
+
+// Returns whether `seed`, in any capitals, is followed by a digit with no letter between.
+fn has_seed_in_it(name: Str) -> Bool {
+  name.lower_ascii().split_text("seed").list()[1..].any(rest => {
+    rest.bytes.first_where(byte => byte.is_letter() or byte.is_digit()) is some('0'..='9')
+  })
 }
 
 // Returns a list's file name, without its folders or its last extension.

@@ -45,9 +45,21 @@ test "reads the seed after a name, however they're padded" (seed: u64) {
 expect parse("Ben: seed {"0".repeat(40)}7")[0].seed == 7
 
 test "any other colon is part of a name" {
-  name = each("Table 2: Owls", "Ben:seed 5", "Ben: Seed 5", "Ben:  seed 5", ": see")
+  name = each("Table 2: Owls", "Ben:seed", "Ben: Seed", "Ben:  seed", ": see")
   expect parse(name) == [Entry { line: 1, name, seed: none }]
-  expect parse("Ben:\tseed 5") fails BadList.bad_line(1, :has_control)
+}
+
+test "refuses a name with a seed in it, whatever else is wrong with it" {
+  name = each(
+    "Ben:seed 5",
+    "Ben: Seed 5",
+    "Ben:  seed 5",
+    "Ben:\tseed 5",
+    "Linseed é 2",
+    "seedSEED5",
+    "{longest} seed 5",
+  )
+  expect parse(name) fails BadList.bad_line(1, :seed_in_name)
 }
 
 fn spelled(capitals: [Bool; 4]) -> Text {

@@ -363,3 +363,29 @@ test "a name may have `seed` in it, if no number comes next" with scenarios {
     }
   })
 }
+
+test "a line that only looks blank isn't a child" with scenarios {
+  with_tool(() => {
+    write_file("owls.txt", "Ada\n\u{a0}\n\u{200b}\n\u{feff}\r\n\u{3000}\t\u{200e}\nBen\n")
+    expect run_command("box 6 6 6 --seed 1 --class owls.txt") == CommandResult {
+      stdout: """
+        Saved ./box-6-6-6-a4-seed1-owls-sheets.html
+        Saved ./box-6-6-6-a4-seed1-owls-keys.html
+        The cells are 10.0 mm wide.
+        1. Ada: seed 1, route 73
+        2. Ben: seed 2, route 74
+
+        """,
+    }
+  })
+}
+
+test "a seed is refused if its name only looks blank" with scenarios {
+  with_tool(() => {
+    write_file("owls.txt", "Ada\n\u{a0}\n\u{200b}: seed 5\n")
+    expect run_command("box 6 6 6 --seed 1 --class owls.txt") == CommandResult {
+      exit_code: 2,
+      stderr: "mazebox: \"owls.txt\": line 3: there's no name before the seed\n",
+    }
+  })
+}

@@ -13,6 +13,35 @@ test "keeps everything else as it's written" {
   expect names_in("Ada\n{name}\n") == ["Ada", name]
 }
 
+// Returns a tab, and each of Unicode's separators and format characters.
+fn unseen_chars() -> List<Text> {
+  var found: List<Text> = ["\t"]
+  for code in 0..=0x10ffff {
+    char = Char.of(u32(code)) else continue
+    label = unicode.category(char).label
+    if label.starts_with("Z") or label == "Cf" { found.push("{char}") }
+  }
+
+  found
+}
+
+test "no child is named by characters that can't be seen" {
+  chars = unseen_chars()
+  expect chars.size > 180
+  for unseen in chars + [chars.join("")] {
+    expect parse("{unseen}\nAda\n{unseen}\r\n {unseen}\t{unseen}\nBen\n{unseen}")
+      == [Entry { line: 2, name: "Ada", seed: none }, Entry { line: 5, name: "Ben", seed: none }]
+    expect parse("Ada\n{unseen}: seed 5") fails BadList.bad_line(2, :no_name)
+  }
+}
+
+test "a name that can be seen keeps the characters that can't" {
+  for unseen in unseen_chars().filter(char => char != " " and char != "\t") {
+    name = "{unseen}J{unseen}"
+    expect names_in("Ada\n{name}\n{name}: seed 5") == ["Ada", name, name]
+  }
+}
+
 test "counts a name's code points" {
   expect parse("🐍".repeat(30)).size == 1
   expect parse("e\u{308}".repeat(15) + "e") fails BadList.bad_line(1, :too_long)

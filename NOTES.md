@@ -26,7 +26,7 @@
 10. However a run ends, no saved sheet lacks its key.
 11. A child with a seed on their line never gets any maze but that seed's.
 12. A list with no `: seed` in it gives the same answers and pages as before seeds could be kept,
-    unless a name in it looks like a mistyped seed.
+    unless a name in it looks like a mistyped seed, or a line only looks blank.
 
 ## Other rules
 - A prism is upright, and its ends are regular polygons.

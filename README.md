@@ -29,8 +29,11 @@ with no added margins.
 
 ## A whole class
 Put a name on each line of a UTF-8 file. There can be 1 to 40 names, each of up to 30 code points and
-with no control characters. Blank lines, and spaces and tabs around a name, are ignored. Children are
-numbered from 1, so two may share a name. `box 6 6 6 --seed 1 --class owls.txt` prints:
+with no control characters. Blank lines, and spaces and tabs around a name, are ignored. A line is
+blank if it has only tabs and Unicode's separators (Z) and format characters (Cf), such as no-break
+and zero-width spaces. Children are numbered from 1, so two may share a name.
+
+`box 6 6 6 --seed 1 --class owls.txt` prints:
 
     Saved ./box-6-6-6-a4-seed1-owls-sheets.html
     Saved ./box-6-6-6-a4-seed1-owls-keys.html
@@ -62,7 +65,7 @@ files' names still have `--seed`, or the fresh seed.
 
 The name is what comes before the first `: seed`, and all that follows must be digits, from 0 to
 18446744073709551615. Spaces and tabs around either are ignored, and any other colon is part of the
-name. A line with no name, or no such number, is refused. So is a mistyped seed, as Limits says.
+name. A line with a blank name, or no such number, is refused. So is a mistyped seed, as Limits says.
 
 Routes still all differ. Nobody is dealt one that's like a kept one, wherever that is in the list, so
 a latecomer who brings a seed can change the maze of a child who has none. If two kept seeds are the

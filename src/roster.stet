@@ -36,7 +36,7 @@ pub fn parse(contents: [u8]) -> List<Entry> {
     line_number += 1
     text = line.utf8() else fail BadList.bad_line(line_number, :not_utf8)
     written = text.trim_suffix("\r").trim_chars(padding)
-    if not written.is_empty() { entries.push(parse_entry(line_number, written)) }
+    if not looks_blank(written) { entries.push(parse_entry(line_number, written)) }
   }
 
   if not (1 <= entries.size <= max_names) { fail BadList.bad_count(entries.size) }
@@ -54,12 +54,20 @@ fn parse_entry(line: Int, text: Str) -> Entry {
 }
 
 fn flaw_in(name: Str) -> Flaw? {
-  if name.is_empty() { return :no_name }
+  if looks_blank(name) { return :no_name }
 
   // This comes before the rest, since a mistyped seed can also make a name too long.
   if has_seed_in_it(name) { return :seed_in_name }
   if name.char_count() > max_name_chars { return :too_long }
   if name.chars.any(char => unicode.category(char) == :control) { :has_control } else { none }
+}
+
+fn looks_blank(text: Str) -> Bool {
+  text.chars.all(char => {
+    char == '\t'
+      or unicode.category(char) is :space_separator | :line_separator | :paragraph_separator
+        | :format
+  })
 }
 
 // Returns whether `seed`, in any capitals, is followed by a digit with no letter between.

@@ -1,11 +1,7 @@
 # Notes
 
 ## Open questions about the spec
-- What if two children keep the same seed, or seeds whose routes are alike? Any number may keep a
-  seed, but rules 9 and 11 can't then both hold. So the class is refused, with both lines' numbers.
-- What if the seed that's next to be dealt has a route like one that a later child keeps? It's
-  skipped, for rule 9, and counts as a try like any other skipped seed. So a latecomer who keeps a
-  seed can change the mazes of children who don't.
+None.
 
 ## Rules that always hold
 1. Every passage that reaches a seam meets its continuation when I fold the sheet.
@@ -56,6 +52,7 @@
 - A name that looks like a mistyped seed is refused as that, even if it's also too long or has a
   control character, and even if a proper `: seed` follows it.
 - A kept seed may have leading zeros, which aren't printed, and needs no space after `: seed`.
+- A seed that's skipped because its route is like a kept one counts as one of the 1,000 tries.
 - When the 1,000 seeds run out, the number of routes that were found includes the kept ones.
 - A dot that begins a list's file name doesn't start an extension.
 - Of the faces with the largest area, a child's name goes on one with no snake or apple if it can,

@@ -212,3 +212,9 @@ test "a pointer doesn't run into the wrong letter" {
     expect Set.of(met.map(disk => disk.letter)).size == 1
   }
 }
+
+test "a letter with open paper beside it is full size, though others lack room" {
+  key = make(Recipe { solid: :prism(12, 8, 8), paper: :a4, seed: 421 }).key
+  expect printout.disks(key).filter(disk => disk.letter == "I").map(disk => disk.radius)
+    == [2.8, 2.8]
+}

@@ -1,6 +1,7 @@
 // Checks the rules in NOTES.md on finished pages, as someone with scissors would. Like printout,
 // this calls none of the program's code.
 import graph
+import math { tau }
 import vectors { vec2 }
 import ./folding { Places, Spot, meets }
 import ./printout { Disk, Flat, Line, depth_in, group, polygons, sides, slot, strokes, touches }
@@ -16,6 +17,7 @@ pub fn check_all(sheet: Str, key: Str) {
   check_snake(sheet, key)
   check_letters(key)
   check_pointers(key)
+  check_shrunk_letters(key)
 }
 
 pub fn check_guide_lines(page: Str) {
@@ -267,10 +269,10 @@ pub fn check_letters(key: Str) {
   min_radius = if polygons(key, "faces").size <= 14 { 1.4 } else { 0.5 }
   for at, disk in disks {
     Disk { center, radius, .. } = disk
-    expect radius == disks[0].radius and min_radius <= radius <= 2.8
+    expect min_radius <= radius <= 2.8
     expect is_clear_of_margins(center, radius, paper)
     expect body.all(line => printout.distance_to(line, center) > radius)
-    expect disks[..at].all(other => (other.center - center).length() > 2.0 * radius)
+    expect disks[..at].all(other => (other.center - center).length() > other.radius + radius)
   }
 
   pointers = printout.pointers(key)
@@ -287,17 +289,52 @@ pub fn check_letters(key: Str) {
 pub fn check_pointers(key: Str) {
   disks = printout.disks(key)
   pointers = printout.pointers(key)
-  ink = printout.measure(group(key, "pointers"), "stroke-width")
+  inks = printout.between(group(key, "pointers"), "<path", ">")
+    .map(tag => printout.measure(tag, "stroke-width"))
   letters = pointers.map(pointer => letter_at(pointer.0, pointers, disks))
   for at, pointer in pointers {
     for disk in disks.filter(other => other.letter != letters[at]) {
-      expect printout.distance_to(pointer, disk.center) > disk.radius + ink / 2.0
+      expect printout.distance_to(pointer, disk.center) > disk.radius + inks[at] / 2.0
     }
 
     for other, (from, to) in pointers {
       if letters[other] == letters[at] { continue }
-      expect printout.distance_to(pointer, from) > ink
+      expect printout.distance_to(pointer, from) > max(inks[at], inks[other])
       expect not hits(pointer.0, pointer.1, [from, to])
+    }
+  }
+}
+
+// A letter only shrinks if it lacks room, so there's no open paper for a full disk near its door.
+pub fn check_shrunk_letters(key: Str) {
+  disks = printout.disks(key)
+  pointers = printout.pointers(key)
+  faces = polygons(key, "faces")
+  paper = printout.paper_size(key)
+
+  // A full disk's radius, with enough to spare that any careful search would find the place.
+  room = 2.8 + 1.5
+  for at, (door, _) in pointers {
+    if disks[at].radius == 2.8 { continue }
+
+    other_disks = disks[..at] + disks[at + 1..]
+    other_pointers = pointers[..at] + pointers[at + 1..]
+    for step in 0..72 {
+      angle = tau * F64(step) / 72.0
+      center = door + vec2(angle.cos(), angle.sin()) * (if step % 2 == 0 { 6.0 } else { 10.0 })
+      is_open = is_clear_of_margins(center, room, paper)
+        and faces.all(face => depth_in(face, center) < -room)
+        and other_disks.all(disk => {
+          (disk.center - center).length() > disk.radius + room
+            and printout.distance_to((door, center), disk.center) > disk.radius + 1.5
+        })
+        and other_pointers.all(line => {
+          printout.distance_to(line, center) > room
+            and printout.distance_to(line, door) > 1.5
+            and printout.distance_to((door, center), line.0) > 1.5
+            and not hits(door, center, [line.0, line.1])
+        })
+      expect not is_open
     }
   }
 }

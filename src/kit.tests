@@ -1,8 +1,10 @@
 // These check the rules in NOTES.md on the finished pages.
+import codec
+import sha256
 import vectors { vec2 }
 import ./inspection
 import ./printout { Flat }
-import ./samples { LargeSample, Sample, SmallLength }
+import ./samples { Crowded, LargeSample, Sample, SmallLength }
 
 fn kit_for(sample: Sample, paper: Paper, seed: u64) -> Kit {
   make(Recipe { solid: sample.solid(), paper, seed })
@@ -217,4 +219,41 @@ test "a letter with open paper beside it is full size, though others lack room" 
   key = make(Recipe { solid: :prism(12, 8, 8), paper: :a4, seed: 421 }).key
   expect printout.disks(key).filter(disk => disk.letter == "I").map(disk => disk.radius)
     == [2.8, 2.8]
+}
+
+test "on a crowded key, only the letters that lack room shrink" (prism: Crowded, seed: u64) {
+  set_time_limit(120s)
+  key = make(Recipe { solid: prism.solid(), paper: :a4, seed }).key
+  inspection.check_letters(key)
+  inspection.check_pointers(key)
+  inspection.check_shrunk_letters(key)
+}
+
+fn fingerprint(page: Str) -> Text { codec.hex(sha256.sha256(page)[..8]) }
+
+// Children already have these pages, so the fingerprints must never be brought up to date.
+test "a recipe gives the pages that it always has, if its letters were full size" {
+  (solid, paper, seed, sheet, key) = each(
+    (Solid.box(6, 6, 6), Paper.a4, u64(1), "57ed56b64c6a00bb", "81a03407dd879ec5"),
+    (Solid.box(10, 8, 9), Paper.a4, u64(7), "f2cc76b04bb09e01", "28a151a6aac78a18"),
+    (Solid.prism(6, 4, 5), Paper.letter, u64(12), "d1a724d8ed9156f1", "5f49084d821faf2f"),
+    (Solid.prism(12, 8, 8), Paper.a4, u64(420), "68497c80b6aec471", "fce5f1bb7aae9c0a"),
+  )
+  pages = make(Recipe { solid, paper, seed })
+  expect (fingerprint(pages.sheet), fingerprint(pages.key)) == (sheet, key)
+}
+
+test "a crowded recipe gives the sheet and route that it always has, and no smaller letters" {
+  set_time_limit(120s)
+  (solid, seed, sheet, route, radius) = each(
+    (Solid.prism(12, 8, 8), u64(421), "a8b46425ed82bd47", "b0febef68b739b67", 0.92),
+    (Solid.prism(18, 7, 8), u64(1595), "fcf8caa0ea70e734", "cbf277826ceb06a1", 0.59),
+    (Solid.prism(30, 3, 12), u64(2), "7c715bfc09ca3e3e", "e76fd1f56d9f2e9e", 2.24),
+    (Solid.prism(45, 2, 18), u64(201922), "e9e4f9c01147310a", "3ac27aa0bb587d4d", 1.15),
+  )
+  pages = make(Recipe { solid, paper: :a4, seed })
+  expect fingerprint(pages.sheet) == sheet
+  expect fingerprint(pages.key.cut_text("<g id='pointers'>").0) == route
+  expect printout.disks(pages.key).all(disk => disk.radius >= radius)
+  inspection.check_all(pages.sheet, pages.key)
 }

@@ -16,6 +16,14 @@ pub fn Sample.solid(self) -> Solid {
   }
 }
 
+pub type CrowdedSides = Int where 30 <= it <= 48
+pub type CrowdedHeight = Int where 12 <= it <= 20
+
+// A prism that fits on A4, with gaps between its sides that are often too narrow for a letter.
+pub data Crowded { sides: CrowdedSides, height: CrowdedHeight }
+
+pub fn Crowded.solid(self) -> Solid { :prism(@sides, 2, @height) }
+
 pub type LargeLength = Int where 1 <= it <= 40
 pub type ManySides = Int where 3 <= it <= 56
 pub type NarrowWidth = Int where 1 <= it <= 4

@@ -21,8 +21,10 @@ None.
    turning.
 10. However a run ends, no saved sheet lacks its key.
 11. A child with a seed on their line never gets any maze but that seed's.
-12. A list with no `: seed` in it gives the same answers and pages as before seeds could be kept,
+12. A list with no `: seed` in it gives the same answers and mazes as before seeds could be kept,
     unless a name in it looks like a mistyped seed, or a line only looks blank.
+13. A solid, paper and seed always give the same sheet, and a key with the same route and letters.
+    A key whose letters all fit at full size at the first try never changes at all.
 
 ## Other rules
 - A prism is upright, and its ends are regular polygons.
@@ -42,7 +44,8 @@ None.
 - Faces, tabs and letters keep 7 mm from the paper's edges, and 23 mm from its top.
 - Only cut edges get letters. At a fold, the route carries straight on across the key.
 - The key's letters go A to Z, then AA, AB and so on. A letter with no room in front of its door
-  goes on a face, over dead ends. If that isn't enough, they all shrink.
+  goes on a face, over dead ends. If that isn't enough, it shrinks by a fifth at a time, so a
+  letter's two disks may differ. None is smaller than the size at which all of the key's would fit.
 - A class's old sheets are removed before its new keys are saved, since the list may have changed.
   So a run that's cut short can leave only keys. Class runs that save in one folder take turns.
 - A list is checked before the solid, and its lines before their count. A line that isn't UTF-8 is

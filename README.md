@@ -77,10 +77,10 @@ same, or their routes are alike, the class is refused, and the message gives bot
   but `Linseed 2` too. `Seedlings 2` is a name.
 - **Sides.** Every prism of over 54 sides is refused, on any paper, since its tabs would be too
   slender to cut and glue. So are some flat ones from 32 sides up, such as `prism 32 1 1` on A4.
-- **Small letters.** A key's letters are on disks 5.6 mm wide, which may sit on dead ends, and shrink
-  if the key is crowded. A few seeds take them down to about 3 mm on a wide prism of 8 to 12 sides.
-  With over 20 sides and cells of about 4 mm or less, they can shrink to between 1 and 2.5 mm. Such
-  a maze is still made, so choose larger paper if its key is hard to read.
+- **Small letters.** A key's letters are on disks 5.6 mm wide, which may sit on dead ends. One that
+  lacks room shrinks, and there's no smallest size, whatever the number of sides. It depends on the
+  seed, and is commonest with over 30 sides and small cells. `prism 48 2 20 --paper letter --seed
+  554467` has disks of 1.8 mm.
 
 ## What's proved
 The proofs are about mazes and sets that do get made, before they're drawn. So two things are only
@@ -128,13 +128,15 @@ and folds it in three dimensions along the dotted ones. It checks that:
 - Walls and passages meet at the seams, no cell is shut off, and there are no loops.
 - The key's snake solves the sheet, and goes over every face.
 - The key's letters match, and come in the order that the snake meets them. They're off the snake,
-  and no pointer touches another letter's disk or pointer.
+  and no pointer touches another letter's disk or pointer. None has shrunk if there's open paper
+  for it near its door.
 
 src/kit.tests runs that on generated solids on every paper, on prisms of up to 54 sides, and on the
 largest cube that fits on A0. test/printing.sh checks that Chromium, if it's installed, prints each
 page on one sheet of the right size, and a class with no blank pages. No other browser is tested.
 
-Small boxes and ordinary prisms are checked to have their letters at full size. For a class,
+Small boxes and ordinary prisms are checked to have their letters at full size, and eight recipes
+to give the sheets and routes that they always have. For a class,
 src/turning.tests compares routes by turning the folded solids, and src/class_set.tests uses that to
 choose the seeds as a teacher would by hand, with and without kept ones. src/naming.tests checks that
 a name stays inside the margins and its face, under the maze, in a shade between the faces' and the

@@ -334,6 +334,7 @@ pub fn check_shrunk_letters(key: Str) {
             and printout.distance_to((door, center), line.0) > 1.5
             and not hits(door, center, [line.0, line.1])
         })
+
       expect not is_open
     }
   }

@@ -5,7 +5,7 @@ import ./tour
 
 // This page has a border narrower than a disk. The seed has to be one whose route leaves the net at
 // its far left or right.
-test "letters that have to shrink still match, and come in order" {
+test "letters with no room in the border move and stay full size, and still match in order" {
   set_time_limit(120s)
   border = each(2.5, 1.5)
   page = layout.cramped(:box(6, 6, 6), border)
@@ -15,5 +15,5 @@ test "letters that have to shrink still match, and come in order" {
   drawn = draw(carved, page, "cramped")
   inspection.check_letters(drawn)
   inspection.check_pointers(drawn)
-  expect printout.disks(drawn).all(disk => disk.radius == 2.24)
+  expect printout.disks(drawn).all(disk => disk.radius == 2.8)
 }

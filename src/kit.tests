@@ -175,7 +175,8 @@ test "every rule holds on a key so crowded that its letters shrink" {
   set_time_limit(120s)
   pages = make(Recipe { solid: :prism(48, 2, 22), paper: :a4, seed: 4 })
   inspection.check_all(pages.sheet, pages.key)
-  expect printout.disks(pages.key)[0].radius == 1.79
+  radii = printout.disks(pages.key).map(disk => disk.radius)
+  expect radii.min() == 1.79 and radii.count(radius => radius < 2.8) == 12
 }
 
 test "a wall shows beside the red line when the cells are 2 mm wide" {

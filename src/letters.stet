@@ -31,20 +31,63 @@ spec fn marks(label: Label, crossing: Int, door: Segment) -> Bool {
   label.crossing == crossing and identical(label.door, door.middle())
 }
 
+spec fn none_is_smaller(labels: [Label], before: [Label]) -> Bool {
+  labels.size == before.size
+    and every at, label in labels { not (label.radius < before[at].radius) }
+}
+
 // What's on the page already: the outlines of the faces, and of the cells that the route takes.
 pub data Backdrop { area: Bounds, faces: List<List<Point>>, route: List<List<Point>> }
 
 // Returns two labels for each crossing. They're near their doors, and off the route and each other.
-// No pointer touches another letter's disk or pointer.
+// No pointer touches another letter's disk or pointer. Only those that lack room are shrunk.
 pub fn place(crossings: [Crossing], backdrop: Backdrop) -> List<Label> {
   claim mark_in_order(result, crossings)
 
-  // This ends, since a disk that's small enough fits just outside its door.
-  var radius = full_radius
+  // They start at the largest size at which all fit. This ends, since a disk that's small enough
+  // fits just outside its door.
+  var radius = full_radius, too_large = List<F64>()
   loop {
-    if place_at_size(crossings, backdrop, radius) is some(labels) { return labels }
+    if place_at_size(crossings, backdrop, radius) is some(labels) {
+      return grown(labels, too_large.reversed(), crossings, backdrop)
+    }
+
+    too_large.push(radius)
     radius *= 0.8
   }
+}
+
+// Gives each label the largest of these radii that it has room for. They all try one size before
+// any tries the next, so that a large disk doesn't take the room that a small one needs.
+fn grown(placed: [Label], radii: [F64], crossings: [Crossing], backdrop: Backdrop) -> List<Label> {
+  proved require mark_in_order(placed, crossings)
+  claim mark_in_order(result, crossings)
+  claim none_is_smaller(result, placed)
+
+  // A label that moves may leave room for one that has had its turn.
+  var labels = copy placed, has_moved = true
+  while has_moved {
+    invariant none_is_smaller(labels, placed)
+
+    has_moved = false
+    for radius in radii {
+      invariant none_is_smaller(labels, placed)
+
+      for at in 0..labels.size {
+        invariant none_is_smaller(labels, placed)
+
+        if not (labels[at].radius < radius) { continue }
+        others = labels[..at] + labels[at + 1..]
+        space = Space { radius, centers: backdrop.area.shrunk(radius), crossings, labels: others }
+        doors = crossings[at / 2]
+        door = if at % 2 == 0 { doors.exit } else { doors.entrance }
+        labels[at] = space.label_for(at / 2, door, backdrop) else continue
+        has_moved = true
+      }
+    }
+  }
+
+  labels
 }
 
 fn place_at_size(crossings: [Crossing], backdrop: Backdrop, radius: F64) -> List<Label>? {
@@ -59,10 +102,10 @@ fn place_at_size(crossings: [Crossing], backdrop: Backdrop, radius: F64) -> List
   space.labels
 }
 
-type Space { radius: F64, centers: Bounds, crossings: List<Crossing>, labels: List<Label> = [] }
+type Space { radius: F64, centers: Bounds, crossings: [Crossing], labels: List<Label> = [] }
 
-// Returns how far apart things have to stay.
-fn Space.gap(self) -> F64 { 0.3 * @radius }
+// Returns how far things have to stay from a label of this radius.
+fn gap_for(radius: F64) -> F64 { 0.3 * radius }
 
 // How far to look from a door, and how far to turn from straight ahead.
 data Search { max_distance: F64, max_turn: F64 }
@@ -86,8 +129,14 @@ fn Space.nearest_spot(
   search: Search,
 ) -> Point? {
   Search { max_distance, max_turn } = search
-  clearance = @radius + @gap()
+  clearance = @radius + gap_for(@radius)
   nearby = obstacles.filter(each => is_near(each, door.middle(), max_distance + clearance))
+
+  // Only labels within reach can be in the way. The nearest are the likeliest, so they come first.
+  reach = max_distance + 2.0 * full_radius + gap_for(full_radius)
+  neighbors = @labels
+    .filter(label => label.pointer().distance_to(door.middle()) < reach)
+    .sorted_by(label => label.pointer().distance_to(door.middle()))
   stride = @radius / 3.0
   var distance = @radius + 2.0 * stride
   while distance < max_distance {
@@ -95,9 +144,11 @@ fn Space.nearest_spot(
     while angle < max_turn {
       for turn in [angle, -angle] {
         center = door.middle() + door.outward().rotate(geometry.heading(turn)) * distance
+        pointer = Segment { from: door.middle(), to: center }
         is_free = @centers.contains(center)
+          and neighbors.all(label => @stands_apart(crossing, pointer, label))
           and not nearby.any(each => is_near(each, center, clearance))
-          and @stands_apart(crossing, Segment { from: door.middle(), to: center })
+          and @misses_other_doors(crossing, pointer)
         if is_free { return center }
       }
 
@@ -119,22 +170,26 @@ fn is_near(polygon: [Point], point: Point, distance: F64) -> Bool {
   true
 }
 
-// Returns whether a label with this pointer keeps away from the other crossings' doors, and from
-// the labels so far. Within one crossing, only the disks have to be apart.
-fn Space.stands_apart(self, crossing: Int, pointer: Segment) -> Bool {
+fn Space.misses_other_doors(self, crossing: Int, pointer: Segment) -> Bool {
   for other, doors in @crossings {
     nearest =
       min(pointer.distance_to(doors.exit.middle()), pointer.distance_to(doors.entrance.middle()))
-    if other != crossing and nearest < @gap() { return false }
+    if other != crossing and nearest < gap_for(@radius) { return false }
   }
 
-  @labels.all(label => {
-    (label.center - pointer.to).length() > 2.0 * @radius + @gap()
-      and (label.crossing == crossing or not @are_tangled(pointer, label.pointer()))
-  })
+  true
 }
 
-fn Space.are_tangled(self, one: Segment, other: Segment) -> Bool {
-  min(one.distance_to(other.to), other.distance_to(one.to)) < @radius + @gap()
-    or geometry.overlap([one.from, one.to], [other.from, other.to])
+// Returns whether a label with this pointer keeps away from another. Within one crossing, only the
+// disks have to be apart.
+fn Space.stands_apart(self, crossing: Int, pointer: Segment, label: Label) -> Bool {
+  gap = gap_for(max(@radius, label.radius))
+  other = label.pointer()
+  if (other.to - pointer.to).length() <= @radius + label.radius + gap { return false }
+  if label.crossing == crossing { return true }
+
+  pointer.distance_to(other.to) >= label.radius + gap
+    and other.distance_to(pointer.to) >= @radius + gap
+    and min(pointer.distance_to(other.from), other.distance_to(pointer.from)) >= gap
+    and not geometry.overlap([pointer.from, pointer.to], [other.from, other.to])
 }

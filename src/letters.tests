@@ -11,13 +11,19 @@ test "crowded labels step aside, and stay off the face" {
   face: List<Point> = [vec2(0.0, 50.0), vec2(100.0, 50.0), vec2(100.0, 100.0), vec2(0.0, 100.0)]
   crossings = [40.0, 44.0, 48.0].map(x => Crossing { exit: door_at(x), entrance: door_at(x + 2.0) })
   area = Bounds { low: vec2(0.0, 42.0), high: vec2(100.0, 100.0) }
-  labels = place(crossings, Backdrop { area, faces: [face], route: [face] })
+  backdrop = Backdrop { area, faces: [face], route: [face] }
+  labels = place(crossings, backdrop)
 
   expect labels.map(label => label.crossing) == [0, 0, 1, 1, 2, 2]
-  expect labels[0].center.x == 40.0
+  expect place(crossings[..1], backdrop)[0].center.x == 40.0
+
+  // Only the middle pair is hemmed in.
+  expect labels.map(label => label.radius == full_radius) == [true, true, false, false, true, true]
   for at, label in labels {
     expect 42.0 + label.radius <= label.center.y <= 50.0 - label.radius
-    expect labels[..at].all(other => (other.center - label.center).length() > 2.0 * label.radius)
+    expect labels[..at].all(
+      other => (other.center - label.center).length() > other.radius + label.radius
+    )
   }
 }
 

@@ -389,3 +389,60 @@ test "a seed is refused if its name only looks blank" with scenarios {
     }
   })
 }
+
+fn warning_for(seed: u64) -> Text {
+  "mazebox: the key for seed {seed} has small letters, which may be hard to read\n"
+}
+
+// On this prism, seed 201922 has disks of 2.3 mm, and the smallest of seed 201921's is 2.9 mm.
+const crowded_prism = "prism 45 2 18"
+
+test "a key with small letters is saved with a warning" with scenarios {
+  set_time_limit(120s)
+  with_tool(() => {
+    expect run_command("{crowded_prism} --seed 201922") == CommandResult {
+      stdout: """
+        Saved ./prism-45-2-18-a4-seed201922-sheet.svg
+        Saved ./prism-45-2-18-a4-seed201922-key.svg
+        The cells are 2.7 mm wide, and the route takes 639 of them.
+
+        """,
+      stderr: warning_for(201922),
+    }
+  })
+}
+
+test "a class is warned of just the keys that have small letters" with scenarios {
+  set_time_limit(120s)
+  with_tool(() => {
+    write_file("owls.txt", "Ada\nBen\nCleo\n")
+    expect run_command("{crowded_prism} --seed 201921 --class owls.txt") == CommandResult {
+      stdout: """
+        Saved ./prism-45-2-18-a4-seed201921-owls-sheets.html
+        Saved ./prism-45-2-18-a4-seed201921-owls-keys.html
+        The cells are 2.7 mm wide.
+        1. Ada: seed 201921, route 617
+        2. Ben: seed 201922, route 639
+        3. Cleo: seed 201923, route 604
+
+        """,
+      stderr: warning_for(201922),
+    }
+  })
+}
+
+test "a class whose letters have all found room gets no warning" with scenarios {
+  with_tool(() => {
+    write_file("owls.txt", "Ada\nBen\n")
+    expect run_command("prism 12 8 8 --seed 420 --class owls.txt") == CommandResult {
+      stdout: """
+        Saved ./prism-12-8-8-a4-seed420-owls-sheets.html
+        Saved ./prism-12-8-8-a4-seed420-owls-keys.html
+        The cells are 3.3 mm wide.
+        1. Ada: seed 420, route 395
+        2. Ben: seed 421, route 451
+
+        """,
+    }
+  })
+}

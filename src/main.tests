@@ -446,3 +446,38 @@ test "a class whose letters have all found room gets no warning" with scenarios 
     }
   })
 }
+
+// Returns the warnings that these keys call for, going by what's printed on them.
+fn warnings_for(keys: [Text]) -> Text {
+  keys
+    .filter(key => printout.disks(key).any(disk => 2.0 * disk.radius < 2.5))
+    .map(key => printout.between(key, ", seed ", "<")[0].cut(' ').0 + "")
+    .map(seed => warning_for(seed.to_u64() else panic("a key has no seed")))
+    .join("")
+}
+
+test "however a run ends, each saved key with a disk under 2.5 mm was warned of" with scenarios {
+  set_time_limit(120s)
+  (options, sheet, key) = each(
+    ("--seed 201922", "seed201922-sheet.svg", "seed201922-key.svg"),
+    ("--seed 201921", "seed201921-sheet.svg", "seed201921-key.svg"),
+    ("--seed 1 --class owls.txt", "seed1-owls-sheets.html", "seed1-owls-keys.html"),
+  )
+  is_output_closed = each(false, true)
+  with_tool(() => {
+    write_file("owls.txt", "Ada\nBen: seed 201922\n")
+
+    // A folder in a single sheet's place ends the run just after its key is saved.
+    is_blocked = not is_output_closed and sheet.ends_with(".svg")
+    if is_blocked { write_file("prism-45-2-18-a4-{sheet}/note", "in the way") }
+
+    command = start_command("{crowded_prism} {options}")
+    if is_output_closed { command.close_output() }
+    expect command.wait_for_exit(10s)
+      == if is_output_closed { 141 } else if is_blocked { 1 } else { 0 }
+
+    keys = printout.between(saved("prism-45-2-18-a4-{key}"), "<svg", "</svg>")
+    warnings = command.stderr().lines().filter(line => line.contains("small letters"))
+    expect warnings.map(line => "{line}\n").join("") == warnings_for(keys)
+  })
+}

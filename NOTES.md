@@ -25,6 +25,7 @@ None.
     unless a name in it looks like a mistyped seed, or a line only looks blank.
 13. A solid, paper and seed always give the same sheet, and a key with the same route and letters.
     A key whose letters all fit at full size at the first try never changes at all.
+14. No key is saved with a disk under 2.5 mm without a warning.
 
 ## Other rules
 - A prism is upright, and its ends are regular polygons.
@@ -46,6 +47,8 @@ None.
 - The key's letters go A to Z, then AA, AB and so on. A letter with no room in front of its door
   goes on a face, over dead ends. If that isn't enough, it shrinks by a fifth at a time, so a
   letter's two disks may differ. None is smaller than the size at which all of the key's would fit.
+- Each key with small letters gets one line of warning. It comes before anything is saved, so it's
+  given even if saving then fails.
 - A class's old sheets are removed before its new keys are saved, since the list may have changed.
   So a run that's cut short can leave only keys. Class runs that save in one folder take turns.
 - A list is checked before the solid, and its lines before their count. A line that isn't UTF-8 is

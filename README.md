@@ -80,7 +80,8 @@ same, or their routes are alike, the class is refused, and the message gives bot
 - **Small letters.** A key's letters are on disks 5.6 mm wide, which may sit on dead ends. One that
   lacks room shrinks, and there's no smallest size, whatever the number of sides. It depends on the
   seed, and is commonest with over 30 sides and small cells. `prism 48 2 20 --paper letter --seed
-  554467` has disks of 1.8 mm.
+  554467` has disks of 1.8 mm. If any disk is under 2.5 mm, the pages are saved as usual, with a
+  warning on standard error that gives that key's seed. Try another seed, or fewer cells.
 
 ## What's proved
 The proofs are about mazes and sets that do get made, before they're drawn. So two things are only

@@ -17,7 +17,9 @@ const instructions = [
 
 const letter_colors = ["#1864ab", "#c2255c", "#d9480f", "#6741d9", "#0b7285", "#7a4b1e"]
 
-pub fn draw(maze: Maze, layout: Layout, name: Str, child: Child? = none) -> Text {
+pub data Key { page: Text, has_small_letters: Bool }
+
+pub fn draw(maze: Maze, layout: Layout, name: Str, child: Child? = none) -> Key {
   proved require maze.solid == layout.net.solid
 
   net = layout.net
@@ -31,15 +33,19 @@ pub fn draw(maze: Maze, layout: Layout, name: Str, child: Child? = none) -> Text
     route: maze.route.map(id => artwork.cell_outline(maze, net, id)),
   }
 
+  labels = letters.place(crossings, backdrop)
   drawing: Html = """
     {artwork.faces(net)}{nameplate.draw(maze, net, child)}
     <path d='{edges}' fill='none' stroke='#aab4be' stroke-width='.15'/>
     {artwork.walls(maze, net, "#76838f")}
     {artwork.apple(maze, net)}
     {snake(steps)}
-    {lettering(letters.place(crossings, backdrop))}
+    {lettering(labels)}
     """
-  svg.page(layout.paper, "Key: {name}", child?.label(), instructions, drawing)
+  Key {
+    page: svg.page(layout.paper, "Key: {name}", child?.label(), instructions, drawing),
+    has_small_letters: labels.any(label => label.is_small()),
+  }
 }
 
 // A move along the route, from the center of one cell to the center of the next.

@@ -12,7 +12,7 @@ test "letters with no room in the border move and stay full size, and still matc
   var rng = random.new(1)
   faces = tour.plan(page.net, edit rng)
   carved = maze.carve(page.net.solid, faces, edit rng)
-  drawn = draw(carved, page, "cramped")
+  drawn = draw(carved, page, "cramped").page
   inspection.check_letters(drawn)
   inspection.check_pointers(drawn)
   expect printout.disks(drawn).all(disk => disk.radius == 2.8)

@@ -13,7 +13,7 @@ import ./tour
 pub data Recipe { solid: Solid, paper: Paper, seed: u64 }
 
 // The two SVG files, and what the command says about them.
-pub data Kit { sheet: Text, key: Text, cell_size: F64, route_cells: Int }
+pub data Kit { sheet: Text, key: Text, cell_size: F64, route_cells: Int, has_small_letters: Bool }
 
 pub fn make(recipe: Recipe) -> Kit {
   page = layout.arrange(recipe.solid, recipe.paper)
@@ -23,11 +23,13 @@ pub fn make(recipe: Recipe) -> Kit {
 pub fn draw(recipe: Recipe, page: Layout, carved: Maze, child: Child?) -> Kit {
   proved require carved.solid == page.net.solid
 
+  answer = key.draw(carved, page, recipe.title(), child)
   Kit {
     sheet: sheet.draw(carved, page, recipe.title(), child),
-    key: key.draw(carved, page, recipe.title(), child),
+    key: answer.page,
     cell_size: page.net.cell_size(),
     route_cells: carved.route.size,
+    has_small_letters: answer.has_small_letters,
   }
 }
 

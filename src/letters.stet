@@ -14,6 +14,9 @@ pub data Label { crossing: Int, door: Point, center: Point, radius: F64 }
 
 pub fn Label.pointer(self) -> Segment { Segment { from: @door, to: @center } }
 
+// On a disk under 2.5 mm wide, a letter is hard to read.
+pub fn Label.is_small(self) -> Bool { 2.0 * @radius < 2.5 }
+
 // Returns A to Z, and then AA, AB and so on.
 pub fn name(crossing: Int) -> Text {
   last = "{Char(u8(Int('A') + crossing % 26))}"

@@ -24,11 +24,24 @@ Options is cli.Cli {
 // A seed that the program picks is short enough to copy from a printed sheet.
 const fresh_seeds = 1_000_000
 
+fn warn_of_small_letters(seed: u64) {
+  Log.line("mazebox: the key for seed {seed} has small letters, which may be hard to read")
+}
+
 fn run(recipe: Recipe, folder: Path) {
   // A print ends the program if the pipe is closed, so it has to wait until everything's saved.
   claim before io.save { Console.print never called }
 
+  // The warning comes first, since the run may end at any time once the key is saved.
+  claim before io.save {
+    any kit.make(_) returned pages {
+      not pages.has_small_letters or warn_of_small_letters(recipe.seed) returned _
+    }
+  }
+
   made = kit.make(recipe)
+  if made.has_small_letters { warn_of_small_letters(recipe.seed) }
+
   sheet_path: Path = "{folder}/{recipe.file_stem()}-sheet.svg"
   key_path: Path = "{folder}/{recipe.file_stem()}-key.svg"
   io.make_folders(folder)
@@ -51,6 +64,12 @@ fn read_entries(list: Path) -> List<roster.Entry> {
   roster.parse(contents) catch e { fail RefusedList { message: "{list}: {e.message()}" } }
 }
 
+spec fn are_warned_of(handouts: [class_set.Handout]) -> Bool {
+  every own in handouts {
+    not own.kit.has_small_letters or warn_of_small_letters(own.seed) returned _
+  }
+}
+
 fn run_class(first: Recipe, list: Path, folder: Path) {
   claim before io.save { Console.print never called }
 
@@ -58,7 +77,17 @@ fn run_class(first: Recipe, list: Path, folder: Path) {
   claim before io.save { class_set.make returned _ }
   claim before io.remove { class_set.make returned _ }
 
+  claim before io.save {
+    any class_set.make(_, _) returned set { are_warned_of(set) }
+  }
+
   handouts = class_set.make(first, read_entries(list))
+  for at, each in handouts {
+    invariant are_warned_of(handouts[..at])
+
+    if each.kit.has_small_letters { warn_of_small_letters(each.seed) }
+  }
+
   stem = "{first.file_stem()}-{roster.class_name(list.display())}"
   sheets = booklet.bind(first.paper, "{stem}-sheets", handouts.map(each => each.kit.sheet))
   keys = booklet.bind(first.paper, "{stem}-keys", handouts.map(each => each.kit.key))

@@ -1,4 +1,5 @@
 // These tests run the real main on a simulated machine.
+import file_details
 import server/scenarios { CommandResult, read_file, run_command, start_command, write_file }
 import ./inspection
 import ./naming
@@ -479,5 +480,26 @@ test "however a run ends, each saved key with a disk under 2.5 mm was warned of"
     keys = printout.between(saved("prism-45-2-18-a4-{key}"), "<svg", "</svg>")
     warnings = command.stderr().lines().filter(line => line.contains("small letters"))
     expect warnings.map(line => "{line}\n").join("") == warnings_for(keys)
+  })
+}
+
+fn set_mode(path: Path, mode: Int) {
+  scenarios.main_host().run_function(() => file_details.chmod(path, mode) catch e { panic("{e}") })
+}
+
+// Returns a file's mode, owner and group.
+fn permissions(path: Path) -> (Int, Int, Int) {
+  found = scenarios.main_host()
+    .run_function(() => file_details.metadata(path, follow: false) catch e { panic("{e}") })
+  details = found else panic("the file wasn't saved")
+  (details.mode, details.user, details.group)
+}
+
+test "a class's private files are still private after another run" with scenarios {
+  with_tool(() => {
+    make_owls("Ada")
+    for name in [owls_sheets, owls_keys] { set_mode("./{name}", 0o600) }
+    make_owls("Ada\nBen")
+    for name in [owls_sheets, owls_keys] { expect permissions("./{name}").0 == 0o600 }
   })
 }

@@ -503,3 +503,45 @@ test "a class's private files are still private after another run" with scenario
     for name in [owls_sheets, owls_keys] { expect permissions("./{name}").0 == 0o600 }
   })
 }
+
+// A file's owner can always read and write it.
+type OtherRights = Int where 0 <= it <= 0o177
+type Id = Int where 0 <= it <= 2
+
+test "a run leaves each file that it replaces with the permissions that it had" (
+  rights: [(OtherRights, Id, Id); 2],
+) with scenarios {
+  command = each("box 1 1 1 --seed 1", owls_command)
+  with_tool(() => {
+    write_file("owls.txt", "Ada")
+    paths = run_command(command).stdout.lines()[..2].map(line => line.trim_prefix("Saved ./") + "")
+    wanted = rights.map(((bits, user, group)) => (0o600 | bits, Int(user), Int(group)))
+    for at, (mode, user, group) in wanted {
+      set_mode("./{paths[at]}", mode)
+      scenarios.main_host()
+        .run_function(() => file_details.chown("./{paths[at]}", user, group) catch e {
+          panic("{e}")
+        })
+    }
+
+    expect run_command(command).exit_code == 0
+    expect paths.map(path => permissions("./{path}")) == wanted
+  })
+}
+
+test "a class's read-only sheets are replaced, and stay read-only" with scenarios {
+  with_tool(() => {
+    make_owls("Ada")
+    set_mode("./{owls_sheets}", 0o400)
+    make_owls("Ben")
+    expect owners_in(owls_sheets) == ["box 1 1 1, a4, seed 1 – 1. Ben"]
+    expect permissions("./{owls_sheets}").0 == 0o400
+  })
+}
+
+test "a class's new files have a new file's usual permissions" with scenarios {
+  with_tool(() => {
+    make_owls("Ada")
+    for name in [owls_sheets, owls_keys] { expect permissions("./{name}").0 == 0o644 }
+  })
+}

@@ -51,6 +51,8 @@ None.
   given even if saving then fails.
 - A class's old sheets are removed before its new keys are saved, since the list may have changed.
   So a run that's cut short can leave only keys. Class runs that save in one folder take turns.
+- Any file that a run replaces keeps its permissions, owner and group. A file that wasn't there gets
+  the usual ones, and so do a class's sheets that take the place of a link.
 - A list is checked before the solid, and its lines before their count. A line that isn't UTF-8 is
   refused with both the file's name and "line N". Kept seeds are compared after the solid is checked.
 - A name's control characters are Unicode's: U+0000 to U+001F, and U+007F to U+009F. Invisible

@@ -1,5 +1,6 @@
 // The command line. This is the only module that touches the outside world.
 import cli
+import file_changes { PendingFile, SaveOptions }
 import io
 import ./booklet
 import ./class_set
@@ -72,9 +73,11 @@ spec fn are_warned_of(handouts: [class_set.Handout]) -> Bool {
 
 fn run_class(first: Recipe, list: Path, folder: Path) {
   claim before io.save { Console.print never called }
+  claim before PendingFile.commit { Console.print never called }
 
   // A refused class saves and removes nothing.
   claim before io.save { class_set.make returned _ }
+  claim before PendingFile.commit { class_set.make returned _ }
   claim before io.remove { class_set.make returned _ }
 
   claim before io.save {
@@ -91,13 +94,18 @@ fn run_class(first: Recipe, list: Path, folder: Path) {
   stem = "{first.file_stem()}-{roster.class_name(list.display())}"
   sheets = booklet.bind(first.paper, "{stem}-sheets", handouts.map(each => each.kit.sheet))
   keys = booklet.bind(first.paper, "{stem}-keys", handouts.map(each => each.kit.key))
-  sheets_path: Path = "{folder}/{stem}-sheets.html"
+  sheets_name = "{stem}-sheets.html"
+  sheets_path: Path = "{folder}/{sheets_name}"
   keys_path: Path = "{folder}/{stem}-keys.html"
   io.make_folders(folder)
 
   // Two runs at once could leave one's sheets with the other's keys.
   _lock = io.lock("{folder}/")
-  replace_both(sheets_path, sheets, keys_path, keys)
+  with_draft(
+    folder,
+    sheets_name,
+    draft => replace_both(sheets_path, draft, sheets, keys_path, keys),
+  )
 
   Console.print("Saved {sheets_path}")
   Console.print("Saved {keys_path}")
@@ -107,16 +115,26 @@ fn run_class(first: Recipe, list: Path, folder: Path) {
   }
 }
 
+// Begins a hidden file that can take this name. It gets the permissions of the file that has the
+// name now, so they aren't lost if that one is then removed.
+fn with_draft<E>(folder: Path, name: Str, fill: fn(PendingFile) fails E | io.Error) {
+  // A draft can only replace a file or a link.
+  path: Path = "{folder}/{name}"
+  if io.stat_no_follow(path)?.kind is not none | some(:file | :link) { io.remove(path) }
+
+  options = SaveOptions { mode: 0o666, overwrite: :link }
+  file_changes.with_uncommitted_file_in(io.Folder.open_to_edit(folder), name, options, fill)
+}
+
 // The list may have changed since the last run, so that run's sheets have to go before its keys do.
-fn replace_both(sheets_path: Path, sheets: [u8], keys_path: Path, keys: [u8]) {
+fn replace_both(sheets_path: Path, draft: PendingFile, sheets: [u8], keys_path: Path, keys: [u8]) {
   claim before io.save { io.remove(sheets_path, _) returned _ }
-  claim before io.save(path, _, _) {
-    identical(path, keys_path) or io.save(keys_path, keys, _) returned _
-  }
+  claim before PendingFile.commit { io.save(keys_path, keys, _) returned _ }
 
   io.remove(sheets_path)
   io.save(keys_path, keys)
-  io.save(sheets_path, sheets)
+  draft.file.write_at(0, sheets) catch reason { fail io.error(sheets_path, reason) }
+  draft.commit()
 }
 
 fn carry_out(options: Options) {

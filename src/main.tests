@@ -545,3 +545,22 @@ test "a class's new files have a new file's usual permissions" with scenarios {
     for name in [owls_sheets, owls_keys] { expect permissions("./{name}").0 == 0o644 }
   })
 }
+
+test "a class's sheets take the place of a link or an empty folder" with scenarios {
+  is_link = each(true, false)
+  with_tool(() => {
+    path: Path = "./{owls_sheets}"
+    scenarios.main_host().run_function(() => {
+      (if is_link {
+        file_details.make_symlink("notes", path)
+      } else {
+        io.make_folders(path)
+      }) catch e {
+        panic("{e}")
+      }
+    })
+
+    make_owls("Ada")
+    expect owners_in(owls_sheets) == owners_in(owls_keys) and saved("notes") == "hi"
+  })
+}

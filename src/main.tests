@@ -564,3 +564,23 @@ test "a class's sheets take the place of a link or an empty folder" with scenari
     expect owners_in(owls_sheets) == owners_in(owls_keys) and saved("notes") == "hi"
   })
 }
+
+test "if the keys can't be saved, it says so when old sheets were removed" with scenarios {
+  has_old_sheets = each(true, false)
+  sheets = "box-6-6-6-a4-seed1-owls-sheets.html"
+  keys = "box-6-6-6-a4-seed1-owls-keys.html"
+  loss = if has_old_sheets {
+    ", and the old sheets in \"./{sheets}\" were already removed"
+  } else {
+    ""
+  }
+
+  with_tool(() => {
+    write_file("owls.txt", "Ada\nBen\n")
+    write_file("{keys}/note.txt", "in the way\n")
+    if has_old_sheets { write_file(sheets, "old sheets\n") }
+    expect run_command("box 6 6 6 --seed 1 --class owls.txt")
+      == CommandResult { exit_code: 1, stderr: "mazebox: \"./{keys}\": it's a folder{loss}\n" }
+    expect read_file(sheets) is none
+  })
+}

@@ -584,3 +584,30 @@ test "if the keys can't be saved, it says so when old sheets were removed" with 
     expect read_file(sheets) is none
   })
 }
+
+test "whichever disk call fails, a class says `removed` just if its old sheets are gone"
+    with scenarios {
+  set_time_limit(120s)
+  has_old_sheets = each(true, false)
+  calls = 60
+  failing_call = each(0..=calls)
+  with_tool(() => {
+    if has_old_sheets { make_owls("Ada") }
+    before = read_file(owls_sheets)
+    write_file("owls.txt", "Ben")
+    scenarios.main_host().edit_disk(disk => { disk.failing_calls = [failing_call] })
+    result = run_command(owls_command)
+    untried = scenarios.main_host().edit_disk(disk => replace(edit disk.failing_calls, []))
+
+    // So every call that a run makes has had its turn.
+    if failing_call == calls { expect not untried.is_empty() }
+
+    is_lost = has_old_sheets and result.exit_code != 0 and read_file(owls_sheets) != before
+    expect result.stderr.contains("removed") == is_lost
+    if is_lost {
+      expect result.exit_code == 1 and result.stderr.contains(owls_sheets)
+    }
+
+    if read_file(owls_sheets) is not none { expect owners_in(owls_sheets) == owners_in(owls_keys) }
+  })
+}

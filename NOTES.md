@@ -50,7 +50,9 @@ None.
 - Each key with small letters gets one line of warning. It comes before anything is saved, so it's
   given even if saving then fails.
 - A class's old sheets are removed before its new keys are saved, since the list may have changed.
-  So a run that's cut short can leave only keys. Class runs that save in one folder take turns.
+  So a run that's cut short can leave only keys. If a save fails after that, the message also says
+  "removed" and names the sheets' file, unless there was none. Class runs that save in one folder
+  take turns.
 - Any file that a run replaces keeps its permissions, owner and group. A file that wasn't there gets
   the usual ones, and so do a class's sheets that take the place of a link.
 - A list is checked before the solid, and its lines before their count. A line that isn't UTF-8 is

@@ -48,7 +48,8 @@ Each child gets the next seed whose route isn't like an earlier child's. Two rou
 solids can be turned so that both cross the same edges, at the same places, in the same order. If
 1,000 seeds give too few routes, the class is refused, so choose more cells. For a latecomer, add
 their name at the end, and run it again with the first seed. That replaces both files, which keep
-their permissions, and changes nobody else's maze.
+their permissions, and changes nobody else's maze. The old sheets are removed first, and if a save
+then fails, the message says so.
 
 ### Keeping a maze when the list changes
 Sorting the list, or taking a child off it, gives other children new mazes. To let a child keep

@@ -126,15 +126,29 @@ fn with_draft<E>(folder: Path, name: Str, fill: fn(PendingFile) fails E | io.Err
   file_changes.with_uncommitted_file_in(io.Folder.open_to_edit(folder), name, options, fill)
 }
 
+// A save failed after the last run's sheets were removed.
+type LostSheets { message: LogLine }
+
 // The list may have changed since the last run, so that run's sheets have to go before its keys do.
 fn replace_both(sheets_path: Path, draft: PendingFile, sheets: [u8], keys_path: Path, keys: [u8]) {
+  claim before io.save {
+    after io.remove(_, _) returned _ { io.sync_parent(sheets_path) returned _ }
+  }
+
   claim before io.save { io.remove(sheets_path, _) returned _ }
   claim before PendingFile.commit { io.save(keys_path, keys, _) returned _ }
 
-  io.remove(sheets_path)
-  io.save(keys_path, keys)
-  draft.file.write_at(0, sheets) catch reason { fail io.error(sheets_path, reason) }
-  draft.commit()
+  // The removal is synced separately, since the sheets are gone even if that fails.
+  io.remove(sheets_path, durable: false)
+  {
+    io.sync_parent(sheets_path)
+    io.save(keys_path, keys)
+    draft.file.write_at(0, sheets) catch reason { fail io.error(sheets_path, reason) }
+    draft.commit()
+  } catch e {
+    if draft.replaces is none { fail e }
+    fail LostSheets { message: "{e}, and the old sheets in {sheets_path} were already removed" }
+  }
 }
 
 fn carry_out(options: Options) {
@@ -156,6 +170,7 @@ fn main() -> u8 {
       RefusedList(refusal) => io.report(2, "mazebox: {refusal.message}")
       class_set.AlikeSeeds(clash) => io.report(2, "mazebox: {clash.message()}")
       class_set.OutOfSeeds(shortage) => io.report(2, "mazebox: {shortage.message()}")
+      LostSheets(loss) => io.report(1, "mazebox: {loss.message}")
       io.Error(reason) => io.report(1, "mazebox: {reason}")
     }
   }

@@ -569,11 +569,7 @@ test "if the keys can't be saved, it says so when old sheets were removed" with 
   has_old_sheets = each(true, false)
   sheets = "box-6-6-6-a4-seed1-owls-sheets.html"
   keys = "box-6-6-6-a4-seed1-owls-keys.html"
-  loss = if has_old_sheets {
-    ", and the old sheets in \"./{sheets}\" were already removed"
-  } else {
-    ""
-  }
+  loss = if has_old_sheets { ", and the old sheets in ./{sheets} were already removed" } else { "" }
 
   with_tool(() => {
     write_file("owls.txt", "Ada\nBen\n")

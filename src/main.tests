@@ -607,3 +607,15 @@ test "whichever disk call fails, a class says `removed` just if its old sheets a
     if read_file(owls_sheets) is not none { expect owners_in(owls_sheets) == owners_in(owls_keys) }
   })
 }
+
+test "a solid that no paper takes gets no advice about paper" with scenarios {
+  too_many_sides = "a prism can have at most 54 sides, or its glue tabs would be too slender"
+  (arguments, message) = each(
+    ("prism 60 1 30 --paper a0 --seed 1", too_many_sides),
+    ("prism 55 1 1", too_many_sides),
+    ("box 200 200 200", "the cells would be under 2 mm wide, so choose fewer cells"),
+  )
+  with_tool(() => {
+    expect run_command(arguments) == CommandResult { exit_code: 2, stderr: "mazebox: {message}\n" }
+  })
+}

@@ -40,3 +40,14 @@ test "what can't be printed or cut is refused" {
   expect arrange(:box(31, 31, 31), :a3).tabs.size == 7
   expect arrange(:prism(60, 1, 1), :a4) fails :thin_tabs
 }
+
+// This goes by the tabs themselves, and not by the limit that's given for sides.
+test "54 is the most sides whose seams all have room for tabs" {
+  set_time_limit(120s)
+  expect arrange(:prism(54, 4, 6), :a0).tabs.size == 107
+  solid = Solid.prism(each(55, 56, 80), each(1, 4), each(1, 6, 60))
+  for unfolded in net.unfoldings(solid) {
+    fitted = unfolded.fitted(Paper.a0.drawing_area())
+    expect tabs.place(fitted, Paper.a0.tab_depth) fails tabs.NoRoom {}
+  }
+}

@@ -4,6 +4,7 @@ import server/scenarios { CommandResult, read_file, run_command, start_command, 
 import ./inspection
 import ./naming
 import ./printout
+import ./samples { Awkward }
 
 fn with_tool(scene: fn()) {
   scenarios.run(main, autostart: false, files: [("notes", "hi")], scene)
@@ -618,4 +619,28 @@ test "a solid that no paper takes gets no advice about paper" with scenarios {
   with_tool(() => {
     expect run_command(arguments) == CommandResult { exit_code: 2, stderr: "mazebox: {message}\n" }
   })
+}
+
+test "larger paper is suggested just if A0 takes the solid" (sample: Awkward, paper: Paper)
+    with scenarios {
+  set_time_limit(120s)
+  (solid, words) = match sample {
+    :box(width, depth, height) => (Solid.box(width, depth, height), "box {width} {depth} {height}")
+    :prism(sides, width, height) =>
+      (Solid.prism(sides, width, height), "prism {sides} {width} {height}")
+  }
+
+  if is_taken(solid, paper) { return }
+  with_tool(() => {
+    result = run_command("{words} --paper {paper.name}")
+    expect result.exit_code == 2
+    expect result.stderr.contains("paper") == is_taken(solid, :a0)
+    expect result.stderr.contains("larger paper") == is_taken(solid, :a0)
+    expect result.stderr.contains("at most 54 sides") == (solid.side_count() > 54)
+  })
+}
+
+fn is_taken(solid: Solid, paper: Paper) -> Bool {
+  _ = layout.arrange(solid, paper) catch _ { return false }
+  true
 }

@@ -39,3 +39,11 @@ pub fn LargeSample.solid(self) -> Solid {
     :prism(sides, width, height) => :prism(sides, width, height)
   }
 }
+
+pub type HugeLength = Int where 1 <= it <= 500
+pub type TooManySides = Int where 3 <= it <= 70
+
+// A solid that's often refused, on small paper or on any.
+pub type Awkward =
+  | box(HugeLength, HugeLength, LargeLength)
+  | prism(TooManySides, LargeLength, HugeLength)

@@ -30,7 +30,8 @@ None.
 ## Other rules
 - A prism is upright, and its ends are regular polygons.
 - A solid is refused if its cells would be under 2 mm along an edge, or if a seam has no room for
-  any of the tab shapes that are at least 1 mm deep.
+  any of the tab shapes that are at least 1 mm deep. A prism of over 54 sides is told that limit,
+  whatever else is wrong with it.
 - The exit code is 2 for a wrong command line or a refused solid or class, and 1 if saving fails.
 - Saving is denied if `--out` goes through a link that's in the working folder and leads out of it.
   So is reading a `--class` list through one. The real path works.

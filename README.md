@@ -77,7 +77,11 @@ same, or their routes are alike, the class is refused, and the message gives bot
   no letter A to Z between. That catches a mistyped seed, such as `Ben: Seed 500` or `Ben seed 500`,
   but `Linseed 2` too. `Seedlings 2` is a name.
 - **Sides.** Every prism of over 54 sides is refused, on any paper, since its tabs would be too
-  slender to cut and glue. So are some flat ones from 32 sides up, such as `prism 32 1 1` on A4.
+  slender to cut and glue.
+- **Size.** A solid is refused if its cells would be under 2 mm wide, or a tab under 1 mm deep. Thin
+  tabs can rule out a box, or a prism with few sides or many, mostly if it's flat or long. On A4
+  that includes `box 1 99 1`, `prism 10 12 1`, `prism 24 1 60` and `prism 32 1 1`. The message only
+  suggests larger paper if A0 would take the solid.
 - **Small letters.** A key's letters are on disks 5.6 mm wide, which may sit on dead ends. One that
   lacks room shrinks, and there's no smallest size, whatever the number of sides. It depends on the
   seed, and is commonest with over 30 sides and small cells. `prism 48 2 20 --paper letter --seed

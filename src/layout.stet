@@ -23,6 +23,9 @@ const heading_height = 16.0
 // Below this, the walls would print too close together to follow.
 const min_cell_size = 2.0
 
+// With more, the gaps in a net are too sharp for any tab, however large the paper is.
+const max_sides = 54
+
 // Returns the part of the page that's inside the margins and below the heading.
 pub fn Paper.drawing_area(self) -> Bounds {
   Bounds {
@@ -36,12 +39,21 @@ pub type Layout { pub readonly paper: Paper, pub readonly net: Net, pub readonly
   claim every tab in @tabs { tabs.is_attached(tab, @net) }
 
 pub table Misfit | message: LogLine {
-  tiny_cells     | "the cells would be under 2 mm wide, so choose fewer cells or larger paper"
-  thin_tabs      | "the glue tabs would be under 1 mm deep, so choose a simpler solid or larger paper"
+  tiny_cells     | "the cells would be under 2 mm wide, so choose fewer cells"
+  thin_tabs      | "the glue tabs would be under 1 mm deep, so choose a simpler solid"
+  too_many_sides | "a prism can have at most 54 sides, or its glue tabs would be too slender"
+}
+
+// Returns why this solid was refused, and only suggests larger paper if the largest would take it.
+pub fn Misfit.advice(self, solid: Solid) -> LogLine {
+  _ = arrange(solid, :a0) catch Misfit(_) { return @message }
+  "{@message} or larger paper"
 }
 
 pub fn arrange(solid: Solid, paper: Paper) -> Layout {
   claim if succeeds { result.net.solid == solid and result.paper == paper }
+
+  if solid.side_count() > max_sides { fail Misfit.too_many_sides }
 
   frame = paper.drawing_area().shrunk(paper.tab_depth)
 

@@ -34,11 +34,15 @@ test "nothing overlaps on a prism with very many sides" {
 test "what can't be printed or cut is refused" {
   huge = Int.max_value()
   expect arrange(:box(huge, huge, huge), :a0) fails :tiny_cells
-  expect arrange(:prism(huge, 1, 1), :a0) fails :tiny_cells
+  expect arrange(:prism(huge, 1, 1), :a0) fails :too_many_sides
+  expect arrange(:prism(54, huge, 1), :a0) fails :tiny_cells
   expect arrange(:box(1, 1, 200), :a4) fails :tiny_cells
   expect arrange(:box(31, 31, 31), :a4) fails :tiny_cells
   expect arrange(:box(31, 31, 31), :a3).tabs.size == 7
-  expect arrange(:prism(60, 1, 1), :a4) fails :thin_tabs
+  expect arrange(:prism(60, 1, 1), :a4) fails :too_many_sides
+  for solid in [Solid.prism(32, 1, 1), :prism(10, 12, 1), :prism(24, 1, 60), :box(1, 99, 1)] {
+    expect arrange(solid, :a4) fails :thin_tabs
+  }
 }
 
 // This goes by the tabs themselves, and not by the limit that's given for sides.

@@ -166,7 +166,7 @@ fn main() -> u8 {
   options = cli.read<Options>("mazebox") catch e { return cli.report(e) }
   carry_out(options) catch e {
     return match e {
-      layout.Misfit(misfit) => io.report(2, "mazebox: {misfit.message}")
+      layout.Misfit(misfit) => io.report(2, "mazebox: {misfit.advice(options.solid)}")
       RefusedList(refusal) => io.report(2, "mazebox: {refusal.message}")
       class_set.AlikeSeeds(clash) => io.report(2, "mazebox: {clash.message()}")
       class_set.OutOfSeeds(shortage) => io.report(2, "mazebox: {shortage.message()}")

@@ -24,7 +24,7 @@ None.
 12. A list with no `: seed` in it gives the same answers and mazes as before seeds could be kept,
     unless a name in it looks like a mistyped seed, or a line only looks blank.
 13. A solid, paper and seed always give the same sheet, and a key with the same route and letters.
-    A key whose letters all fit at full size at the first try never changes at all.
+    A key whose letters were all full size stays exactly as it was.
 14. No key is saved with a disk under 2.5 mm without a warning.
 
 ## Other rules

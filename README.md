@@ -84,9 +84,10 @@ same, or their routes are alike, the class is refused, and the message gives bot
   suggests larger paper if A0 would take the solid.
 - **Small letters.** A key's letters are on disks 5.6 mm wide, which may sit on dead ends. One that
   lacks room shrinks, and there's no smallest size, whatever the number of sides. It depends on the
-  seed, and is commonest with over 30 sides and small cells. `prism 48 2 20 --paper letter --seed
-  554467` has disks of 1.8 mm. If any disk is under 2.5 mm, the pages are saved as usual, with a
-  warning on standard error that gives that key's seed. Try another seed, or fewer cells.
+  seed, and is commonest with over 30 sides and small cells. For example, the smallest disks of
+  `prism 48 2 20 --paper letter --seed 554467` are 1.8 mm wide. If any disk is under 2.5 mm, the
+  pages are saved as usual, and a warning of "small letters" on standard error gives that key's
+  seed, in a class too. Try another seed, or fewer cells.
 
 ## What's proved
 The proofs are about mazes and sets that do get made, before they're drawn. So two things are only
@@ -102,6 +103,8 @@ with no refusal or panic.
 | The solid is laid out for the size and paper that were asked for, and its maze is for the same solid. | That it fits on the paper. |
 | Each cut seam has exactly one glue tab, joined to one of its two edges. No fold has any. | That the faces at a fold lie together on the page. A tab's shape, and that it overlaps nothing. |
 | Each seam crossing that's found on the route gets two marks for the key, where it leaves and where it comes back, numbered in order. | Finding the crossings, turning the numbers into letters, and finding room for them. |
+| Letters start at one size that fits them all, and growing them never makes one smaller. | That each grows as far as it has room to. |
+| If a key is found to have small letters, its seed is warned of before anything is saved, in a class too. | Finding them, and what the warning says. |
 
 For a class, reading the names and seeds from the list is only tested. So is that a seed gives the
 same maze as in a single run, or on an old sheet with the same solid and paper.
@@ -112,10 +115,11 @@ same maze as in a single run, or on an old sheet with the same solid and paper.
 | A child who keeps a seed gets that seed's maze, and no other. | That kept seeds are only refused if their routes are alike. |
 | No two children's routes are alike, however the solids are turned, whether their seeds were kept or dealt. This goes by the edge crossings that are found on each route. | Finding those crossings, and that a seed is only skipped if its route is like another. |
 | A refused class saves and removes no file. | |
-| The step that replaces a class's files removes the old sheets, then saves the keys, and only then saves the sheets. | That this step is given the right pages and file names, and that two runs at once take turns. |
+| The step that replaces a class's files removes the old sheets, then saves the keys, and only then saves the sheets. | That the right pages go in the right files, that permissions are kept, that a failure reports the removal, and that two runs at once take turns. |
 
 In any run, it's proved that "Saved" isn't printed until saving is over, so a closed pipe can't cut
 the saving short. That a crash or a failing disk leaves no sheet without its key is only tested.
+So is the advice that a refused solid gets.
 
 ## What's checked on every run
 - The route crosses a cut seam. If it doesn't, the maze is carved again.
@@ -141,12 +145,12 @@ src/kit.tests runs that on generated solids on every paper, on prisms of up to 5
 largest cube that fits on A0. test/printing.sh checks that Chromium, if it's installed, prints each
 page on one sheet of the right size, and a class with no blank pages. No other browser is tested.
 
-Small boxes and ordinary prisms are checked to have their letters at full size, and eight recipes
-to give the sheets and routes that they always have. For a class,
-src/turning.tests compares routes by turning the folded solids, and src/class_set.tests uses that to
-choose the seeds as a teacher would by hand, with and without kept ones. src/naming.tests checks that
-a name stays inside the margins and its face, under the maze, in a shade between the faces' and the
-walls'. slow/largest_class.sh, which the gate doesn't run, makes 40 of the largest cube.
+Small boxes and ordinary prisms are checked to have their letters at full size, and eight recipes to
+give the sheets and routes that they always have. For a class, src/turning.tests compares routes by
+turning the folded solids, and src/class_set.tests uses that to choose the seeds as a teacher would
+by hand, with and without kept ones. src/naming.tests checks that a name stays inside the margins and
+its face, under the maze, in a shade between the faces' and the walls'. slow/largest_class.sh, which
+the gate doesn't run, makes 40 of the largest cube.
 
 ## The code
 src/kit.stet puts the steps together, and src/class_set.stet repeats them for each child.

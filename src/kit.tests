@@ -258,3 +258,11 @@ test "a crowded recipe gives the sheet and route that it always has, and no smal
   expect printout.disks(pages.key).all(disk => disk.radius >= radius)
   inspection.check_all(pages.sheet, pages.key)
 }
+
+test "every rule holds on README.md's example of small letters" {
+  set_time_limit(120s)
+  pages = make(Recipe { solid: :prism(48, 2, 20), paper: :letter, seed: 554467 })
+  inspection.check_all(pages.sheet, pages.key)
+  expect pages.has_small_letters
+  expect printout.disks(pages.key).map(disk => disk.radius).min() == 0.92
+}

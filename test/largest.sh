@@ -38,3 +38,8 @@ printf 'Ada\nBen: seed 18446744073709551615\n' > wrens.txt
 "$PROGRAM" box 131 131 131 --paper a0 --seed 1 --class wrens.txt > answer.txt
 grep -q '^1. Ada: seed 1,' answer.txt
 grep -q '^2. Ben: seed 18446744073709551615,' answer.txt
+
+# One of the most crowded keys. Its warning goes to standard error, and not among the answers.
+"$PROGRAM" prism 48 2 20 --paper letter --seed 554467 > answer.txt 2> warning.txt
+grep -q 'seed 554467 has small letters' warning.txt
+test "$(wc -l < answer.txt)" = 3

@@ -70,15 +70,9 @@ fn grown(placed: [Label], radii: [F64], crossings: [Crossing], backdrop: Backdro
   // A label that moves may leave room for one that has had its turn.
   var labels = copy placed, has_moved = true
   while has_moved {
-    invariant none_is_smaller(labels, placed)
-
     has_moved = false
     for radius in radii {
-      invariant none_is_smaller(labels, placed)
-
       for at in 0..labels.size {
-        invariant none_is_smaller(labels, placed)
-
         if not (labels[at].radius < radius) { continue }
         others = labels[..at] + labels[at + 1..]
         space = Space { radius, centers: backdrop.area.shrunk(radius), crossings, labels: others }

@@ -103,7 +103,7 @@ with no refusal or panic.
 | The solid is laid out for the size and paper that were asked for, and its maze is for the same solid. | That it fits on the paper. |
 | Each cut seam has exactly one glue tab, joined to one of its two edges. No fold has any. | That the faces at a fold lie together on the page. A tab's shape, and that it overlaps nothing. |
 | Each seam crossing that's found on the route gets two marks for the key, where it leaves and where it comes back, numbered in order. | Finding the crossings, turning the numbers into letters, and finding room for them. |
-| Letters start at one size that fits them all, and growing them never makes one smaller. | That each grows as far as it has room to. |
+| Growing a crowded key's letters never leaves one smaller than it started. | That they start at a size that fits them all, and that each grows as far as it has room to. |
 | If a key is found to have small letters, its seed is warned of before anything is saved, in a class too. | Finding them, and what the warning says. |
 
 For a class, reading the names and seeds from the list is only tested. So is that a seed gives the

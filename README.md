@@ -163,3 +163,4 @@ src/kit.stet puts the steps together, and src/class_set.stet repeats them for ea
 | Draw the pages | sheet, key, letters, artwork, svg |
 | Read a class's list, and compare its routes | roster, itinerary |
 | Name each child's pages, and bind them | nameplate, typeset, booklet |
+| Save the files, with the keys first | saving |

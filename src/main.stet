@@ -1,12 +1,13 @@
-// The command line. This is the only module that touches the outside world.
+// The command line. Only this module and saving touch the outside world.
 import cli
-import file_changes { PendingFile, SaveOptions }
+import file_changes { PendingFile }
 import io
 import ./booklet
-import ./class_set
+import ./class_set { Handout }
 import ./kit { Recipe }
 import ./layout { Paper }
 import ./roster
+import ./saving { Document, Files }
 import ./solid { Solid }
 
 // Makes a maze that wraps around a folded paper solid, and saves its cutting sheet and key as SVG.
@@ -22,11 +23,19 @@ Options is cli.Cli {
   solid as "COMMAND", paper as "--paper", out as "-o --out FOLDER", class as "--class FILE"
 }
 
+// Only these two change any file, and their claims say that the keys go first.
+claim never uses files except [files.read, saving.save_single, saving.save_class]
+
 // A seed that the program picks is short enough to copy from a printed sheet.
 const fresh_seeds = 1_000_000
 
 fn warn_of_small_letters(seed: u64) {
   Log.line("mazebox: the key for seed {seed} has small letters, which may be hard to read")
+}
+
+fn print_saved(files: Files) {
+  Console.print("Saved {files.sheets_path()}")
+  Console.print("Saved {files.keys_path()}")
 }
 
 fn run(recipe: Recipe, folder: Path) {
@@ -43,16 +52,15 @@ fn run(recipe: Recipe, folder: Path) {
   made = kit.make(recipe)
   if made.has_small_letters { warn_of_small_letters(recipe.seed) }
 
-  sheet_path: Path = "{folder}/{recipe.file_stem()}-sheet.svg"
-  key_path: Path = "{folder}/{recipe.file_stem()}-key.svg"
-  io.make_folders(folder)
+  files = Files {
+    folder,
+    sheets: Document { name: "{recipe.file_stem()}-sheet.svg", contents: made.sheet },
+    keys: Document { name: "{recipe.file_stem()}-key.svg", contents: made.key },
+  }
 
-  // The key goes first, so that a run that's cut short can't leave a maze with no answer.
-  io.save(key_path, made.key)
-  io.save(sheet_path, made.sheet)
+  saving.save_single(files)
 
-  Console.print("Saved {sheet_path}")
-  Console.print("Saved {key_path}")
+  print_saved(files)
   Console.print(
     "The cells are {made.cell_size.to_fixed(1)} mm wide, and the route takes {made.route_cells} of them."
   )
@@ -65,13 +73,26 @@ fn read_entries(list: Path) -> List<roster.Entry> {
   roster.parse(contents) catch e { fail RefusedList { message: "{list}: {e.message()}" } }
 }
 
-spec fn are_warned_of(handouts: [class_set.Handout]) -> Bool {
+spec fn are_warned_of(handouts: [Handout]) -> Bool {
   every own in handouts {
     not own.kit.has_small_letters or warn_of_small_letters(own.seed) returned _
   }
 }
 
+fn warn_class(handouts: [Handout]) {
+  claim are_warned_of(handouts)
+
+  for at, each in handouts {
+    invariant are_warned_of(handouts[..at])
+
+    if each.kit.has_small_letters { warn_of_small_letters(each.seed) }
+  }
+}
+
 fn run_class(first: Recipe, list: Path, folder: Path) {
+  // So nothing here can get around the order that save_class keeps.
+  claim never uses files except [files.read, saving.save_class]
+
   claim before io.save { Console.print never called }
   claim before PendingFile.commit { Console.print never called }
 
@@ -85,69 +106,27 @@ fn run_class(first: Recipe, list: Path, folder: Path) {
   }
 
   handouts = class_set.make(first, read_entries(list))
-  for at, each in handouts {
-    invariant are_warned_of(handouts[..at])
+  warn_class(handouts)
 
-    if each.kit.has_small_letters { warn_of_small_letters(each.seed) }
-  }
+  files = class_files(first, roster.class_name(list.display()), handouts, folder)
+  saving.save_class(files)
 
-  stem = "{first.file_stem()}-{roster.class_name(list.display())}"
-  sheets = booklet.bind(first.paper, "{stem}-sheets", handouts.map(each => each.kit.sheet))
-  keys = booklet.bind(first.paper, "{stem}-keys", handouts.map(each => each.kit.key))
-  sheets_name = "{stem}-sheets.html"
-  sheets_path: Path = "{folder}/{sheets_name}"
-  keys_path: Path = "{folder}/{stem}-keys.html"
-  io.make_folders(folder)
-
-  // Two runs at once could leave one's sheets with the other's keys.
-  _lock = io.lock("{folder}/")
-  with_draft(
-    folder,
-    sheets_name,
-    draft => replace_both(sheets_path, draft, sheets, keys_path, keys),
-  )
-
-  Console.print("Saved {sheets_path}")
-  Console.print("Saved {keys_path}")
+  print_saved(files)
   Console.print("The cells are {handouts[0].kit.cell_size.to_fixed(1)} mm wide.")
   for each in handouts {
     Console.print("{each.child.label()}: seed {each.seed}, route {each.kit.route_cells}")
   }
 }
 
-// Begins a hidden file that can take this name. It gets the permissions of the file that has the
-// name now, so they aren't lost if that one is then removed.
-fn with_draft<E>(folder: Path, name: Str, fill: fn(PendingFile) fails E | io.Error) {
-  // A draft can only replace a file or a link.
-  path: Path = "{folder}/{name}"
-  if io.stat_no_follow(path)?.kind is not none | some(:file | :link) { io.remove(path) }
-
-  options = SaveOptions { mode: 0o666, overwrite: :link }
-  file_changes.with_uncommitted_file_in(io.Folder.open_to_edit(folder), name, options, fill)
-}
-
-// A save failed after the last run's sheets were removed.
-type LostSheets { message: LogLine }
-
-// The list may have changed since the last run, so that run's sheets have to go before its keys do.
-fn replace_both(sheets_path: Path, draft: PendingFile, sheets: [u8], keys_path: Path, keys: [u8]) {
-  claim before io.save {
-    after io.remove(_, _) returned _ { io.sync_parent(sheets_path) returned _ }
-  }
-
-  claim before io.save { io.remove(sheets_path, _) returned _ }
-  claim before PendingFile.commit { io.save(keys_path, keys, _) returned _ }
-
-  // The removal is synced separately, since the sheets are gone even if that fails.
-  io.remove(sheets_path, durable: false)
-  {
-    io.sync_parent(sheets_path)
-    io.save(keys_path, keys)
-    draft.file.write_at(0, sheets) catch reason { fail io.error(sheets_path, reason) }
-    draft.commit()
-  } catch e {
-    if draft.replaces is none { fail e }
-    fail LostSheets { message: "{e}, and the old sheets in {sheets_path} were already removed" }
+// Binds the children's sheets into one file, and their keys into another.
+fn class_files(first: Recipe, class_name: Str, handouts: [Handout], folder: Path) -> Files {
+  stem = "{first.file_stem()}-{class_name}"
+  sheets = booklet.bind(first.paper, "{stem}-sheets", handouts.map(each => each.kit.sheet))
+  keys = booklet.bind(first.paper, "{stem}-keys", handouts.map(each => each.kit.key))
+  Files {
+    folder,
+    sheets: Document { name: "{stem}-sheets.html", contents: sheets },
+    keys: Document { name: "{stem}-keys.html", contents: keys },
   }
 }
 
@@ -170,7 +149,7 @@ fn main() -> u8 {
       RefusedList(refusal) => io.report(2, "mazebox: {refusal.message}")
       class_set.AlikeSeeds(clash) => io.report(2, "mazebox: {clash.message()}")
       class_set.OutOfSeeds(shortage) => io.report(2, "mazebox: {shortage.message()}")
-      LostSheets(loss) => io.report(1, "mazebox: {loss.message}")
+      saving.LostSheets(loss) => io.report(1, "mazebox: {loss.message}")
       io.Error(reason) => io.report(1, "mazebox: {reason}")
     }
   }

@@ -1,16 +1,38 @@
-// These tests run the real main on a simulated machine.
-import file_details
+// These tests run the real main on a simulated machine. Those about saving are in saving.tests.
 import server/scenarios { CommandResult, read_file, run_command, start_command, write_file }
 import ./inspection
 import ./naming
 import ./printout
 import ./samples { Awkward }
 
-fn with_tool(scene: fn()) {
+pub fn with_tool(scene: fn()) {
   scenarios.run(main, autostart: false, files: [("notes", "hi")], scene)
 }
 
-fn saved(path: Str) -> Text { read_file(path) else panic("the file wasn't saved") }
+pub fn saved(path: Str) -> Text { read_file(path) else panic("the file wasn't saved") }
+
+fn pages_in(path: Str) -> List<Text> {
+  file = saved(path)
+  expect file.starts_with("<!doctype html>") and file.ends_with("</html>\n")
+  printout.between(file, "<svg", "</svg>")
+}
+
+// Returns what each page's heading says after "Snake maze" or "Key".
+pub fn owners_in(path: Str) -> List<Text> {
+  pages_in(path)
+    .map(page => naming.heading(page).trim_prefix("Snake maze: ").trim_prefix("Key: ") + "")
+}
+
+pub const owls_command = "box 1 1 1 --seed 1 --class owls.txt"
+pub const owls_sheets = "box-1-1-1-a4-seed1-owls-sheets.html"
+pub const owls_keys = "box-1-1-1-a4-seed1-owls-keys.html"
+
+pub fn make_owls(list: Str) {
+  write_file("owls.txt", list)
+  expect run_command(owls_command).exit_code == 0
+}
+
+// --- A single run ---
 
 test "saves a sheet and a key at the paper's size, in a new folder" with scenarios {
   with_tool(() => {
@@ -39,54 +61,7 @@ test "the seed that's printed on a sheet makes it again" with scenarios {
   })
 }
 
-test "says why it can't make a maze" with scenarios {
-  (arguments, exit_code, message) = each(
-    ("", u8(2), "a command is needed (see --help)"),
-    ("box 3 0 3", u8(2), "DEPTH: must be at least 1 (see --help)"),
-    ("prism 2 3 3", u8(2), "SIDES: must be at least 3 (see --help)"),
-    (
-      "box 99 99 99",
-      u8(2),
-      "the cells would be under 2 mm wide, so choose fewer cells or larger paper",
-    ),
-    ("box 3 3 3 --out notes", u8(1), "\"notes\": it isn't a folder"),
-  )
-  with_tool(() => {
-    expect run_command(arguments) == CommandResult { exit_code, stderr: "mazebox: {message}\n" }
-  })
-}
-
-test "both pages are saved even if nobody reads the output" with scenarios {
-  with_tool(() => {
-    command = start_command("box 2 2 2 --seed 1")
-    command.close_output()
-    expect command.wait_for_exit(10s) == 141
-    expect read_file("box-2-2-2-a4-seed1-sheet.svg") is not none
-    expect read_file("box-2-2-2-a4-seed1-key.svg") is not none
-  })
-}
-
-test "whatever stops a run, a sheet is never left without its key" with scenarios {
-  with_tool(() => {
-    _ = simulate(() => run_command("box 1 1 1 --seed 1"))
-    if read_file("box-1-1-1-a4-seed1-sheet.svg") is some(sheet) {
-      expect sheet.ends_with("</svg>\n")
-      expect saved("box-1-1-1-a4-seed1-key.svg").ends_with("</svg>\n")
-    }
-  })
-}
-
-fn pages_in(path: Str) -> List<Text> {
-  file = saved(path)
-  expect file.starts_with("<!doctype html>") and file.ends_with("</html>\n")
-  printout.between(file, "<svg", "</svg>")
-}
-
-// Returns what each page's heading says after "Snake maze" or "Key".
-fn owners_in(path: Str) -> List<Text> {
-  pages_in(path)
-    .map(page => naming.heading(page).trim_prefix("Snake maze: ").trim_prefix("Key: ") + "")
-}
+// --- A class ---
 
 test "saves a class's sheets and keys in two files" with scenarios {
   with_tool(() => {
@@ -137,6 +112,51 @@ test "every child has one sheet and its key, in the list's order" with scenarios
     }
   })
 }
+
+test "a class's fresh seed makes the same set again" with scenarios {
+  with_tool(() => {
+    write_file("owls.txt", "Ada\nBen\n")
+    path = run_command("box 2 2 2 --class owls.txt").stdout.lines()[0].trim_prefix("Saved ./") + ""
+    seed = printout.between(path, "seed", "-")[0]
+    expect run_command("box 2 2 2 --class owls.txt -o again --seed {seed}").exit_code == 0
+    expect saved("again/{path}") == saved(path)
+  })
+}
+
+test "a name may have `seed` in it, if no number comes next" with scenarios {
+  with_tool(() => {
+    write_file("owls.txt", "Seedlings 2\nTable 3: Seed\nSeed: seed 500\n")
+    expect run_command("box 6 6 6 --seed 1 --class owls.txt") == CommandResult {
+      stdout: """
+        Saved ./box-6-6-6-a4-seed1-owls-sheets.html
+        Saved ./box-6-6-6-a4-seed1-owls-keys.html
+        The cells are 10.0 mm wide.
+        1. Seedlings 2: seed 1, route 73
+        2. Table 3: Seed: seed 2, route 74
+        3. Seed: seed 500, route 72
+
+        """,
+    }
+  })
+}
+
+test "a line that only looks blank isn't a child" with scenarios {
+  with_tool(() => {
+    write_file("owls.txt", "Ada\n\u{a0}\n\u{200b}\n\u{feff}\r\n\u{3000}\t\u{200e}\nBen\n")
+    expect run_command("box 6 6 6 --seed 1 --class owls.txt") == CommandResult {
+      stdout: """
+        Saved ./box-6-6-6-a4-seed1-owls-sheets.html
+        Saved ./box-6-6-6-a4-seed1-owls-keys.html
+        The cells are 10.0 mm wide.
+        1. Ada: seed 1, route 73
+        2. Ben: seed 2, route 74
+
+        """,
+    }
+  })
+}
+
+// --- Kept seeds ---
 
 test "a child keeps the seed on their line, and the others are dealt theirs" with scenarios {
   (seed, list, children) = each(
@@ -228,24 +248,62 @@ test "a kept seed is in its child's headings, and only their name is on the soli
   })
 }
 
-test "a class's fresh seed makes the same set again" with scenarios {
+// --- Refused command lines and solids ---
+
+test "says why it can't make a maze" with scenarios {
+  (arguments, exit_code, message) = each(
+    ("", u8(2), "a command is needed (see --help)"),
+    ("box 3 0 3", u8(2), "DEPTH: must be at least 1 (see --help)"),
+    ("prism 2 3 3", u8(2), "SIDES: must be at least 3 (see --help)"),
+    (
+      "box 99 99 99",
+      u8(2),
+      "the cells would be under 2 mm wide, so choose fewer cells or larger paper",
+    ),
+    ("box 3 3 3 --out notes", u8(1), "\"notes\": it isn't a folder"),
+  )
   with_tool(() => {
-    write_file("owls.txt", "Ada\nBen\n")
-    path = run_command("box 2 2 2 --class owls.txt").stdout.lines()[0].trim_prefix("Saved ./") + ""
-    seed = printout.between(path, "seed", "-")[0]
-    expect run_command("box 2 2 2 --class owls.txt -o again --seed {seed}").exit_code == 0
-    expect saved("again/{path}") == saved(path)
+    expect run_command(arguments) == CommandResult { exit_code, stderr: "mazebox: {message}\n" }
   })
 }
 
-const owls_command = "box 1 1 1 --seed 1 --class owls.txt"
-const owls_sheets = "box-1-1-1-a4-seed1-owls-sheets.html"
-const owls_keys = "box-1-1-1-a4-seed1-owls-keys.html"
-
-fn make_owls(list: Str) {
-  write_file("owls.txt", list)
-  expect run_command(owls_command).exit_code == 0
+test "a solid that no paper takes gets no advice about paper" with scenarios {
+  too_many_sides = "a prism can have at most 54 sides, or its glue tabs would be too slender"
+  (arguments, message) = each(
+    ("prism 60 1 30 --paper a0 --seed 1", too_many_sides),
+    ("prism 55 1 1", too_many_sides),
+    ("box 200 200 200", "the cells would be under 2 mm wide, so choose fewer cells"),
+  )
+  with_tool(() => {
+    expect run_command(arguments) == CommandResult { exit_code: 2, stderr: "mazebox: {message}\n" }
+  })
 }
+
+test "larger paper is suggested just if A0 takes the solid" (sample: Awkward, paper: Paper)
+    with scenarios {
+  set_time_limit(120s)
+  (solid, words) = match sample {
+    :box(width, depth, height) => (Solid.box(width, depth, height), "box {width} {depth} {height}")
+    :prism(sides, width, height) =>
+      (Solid.prism(sides, width, height), "prism {sides} {width} {height}")
+  }
+
+  if is_taken(solid, paper) { return }
+  with_tool(() => {
+    result = run_command("{words} --paper {paper.name}")
+    expect result.exit_code == 2
+    expect result.stderr.contains("paper") == is_taken(solid, :a0)
+    expect result.stderr.contains("larger paper") == is_taken(solid, :a0)
+    expect result.stderr.contains("at most 54 sides") == (solid.side_count() > 54)
+  })
+}
+
+fn is_taken(solid: Solid, paper: Paper) -> Bool {
+  _ = layout.arrange(solid, paper) catch _ { return false }
+  true
+}
+
+// --- Refused classes ---
 
 test "a refused class leaves the last run's files alone" with scenarios {
   bad_seed = "the seed must be in digits, from 0 to 18446744073709551615"
@@ -286,53 +344,6 @@ test "a refused class leaves the last run's files alone" with scenarios {
   })
 }
 
-test "an unreadable list is refused by name" with scenarios {
-  with_tool(() => {
-    expect run_command(owls_command)
-      == CommandResult { exit_code: 2, stderr: "mazebox: \"owls.txt\": no such file or folder\n" }
-    expect read_file(owls_sheets) is none and read_file(owls_keys) is none
-  })
-}
-
-test "a class fails as a single run does if its solid or its folder won't do" with scenarios {
-  arguments = each("box 99 99 99", "box 3 3 3 --out notes")
-  with_tool(() => {
-    write_file("owls.txt", "Ada")
-    expect run_command("{arguments} --class owls.txt") == run_command(arguments)
-  })
-}
-
-test "whatever stops a run with a changed list, every sheet has its key" with scenarios {
-  with_tool(() => {
-    make_owls("Ada\nBen\nCleo")
-    write_file("owls.txt", "Ben")
-    result = simulate(() => run_command(owls_command))
-    if result.exit_code == 0 {
-      expect owners_in(owls_sheets) == ["box 1 1 1, a4, seed 1 – 1. Ben"]
-    }
-
-    if read_file(owls_sheets) is not none { expect owners_in(owls_sheets) == owners_in(owls_keys) }
-  })
-}
-
-test "a class's files are saved even if nobody reads the output" with scenarios {
-  with_tool(() => {
-    write_file("owls.txt", "Ada\nBen")
-    command = start_command(owls_command)
-    command.close_output()
-    expect command.wait_for_exit(10s) == 141
-    expect owners_in(owls_sheets) == owners_in(owls_keys)
-  })
-}
-
-test "two lists of the same name, run at once, leave sheets and keys that match" with scenarios {
-  with_tool(() => {
-    write_file("owls.txt", "Ada\nBen")
-    write_file("other/owls.txt", "Cleo")
-    scenarios.check_concurrent(owls_command, "box 1 1 1 --seed 1 --class other/owls.txt")
-  })
-}
-
 test "a mistyped seed is refused, with how to write it" with scenarios {
   (list, line) = each(
     ("Ada\nBen: Seed 500\n", 2),
@@ -349,39 +360,6 @@ test "a mistyped seed is refused, with how to write it" with scenarios {
   })
 }
 
-test "a name may have `seed` in it, if no number comes next" with scenarios {
-  with_tool(() => {
-    write_file("owls.txt", "Seedlings 2\nTable 3: Seed\nSeed: seed 500\n")
-    expect run_command("box 6 6 6 --seed 1 --class owls.txt") == CommandResult {
-      stdout: """
-        Saved ./box-6-6-6-a4-seed1-owls-sheets.html
-        Saved ./box-6-6-6-a4-seed1-owls-keys.html
-        The cells are 10.0 mm wide.
-        1. Seedlings 2: seed 1, route 73
-        2. Table 3: Seed: seed 2, route 74
-        3. Seed: seed 500, route 72
-
-        """,
-    }
-  })
-}
-
-test "a line that only looks blank isn't a child" with scenarios {
-  with_tool(() => {
-    write_file("owls.txt", "Ada\n\u{a0}\n\u{200b}\n\u{feff}\r\n\u{3000}\t\u{200e}\nBen\n")
-    expect run_command("box 6 6 6 --seed 1 --class owls.txt") == CommandResult {
-      stdout: """
-        Saved ./box-6-6-6-a4-seed1-owls-sheets.html
-        Saved ./box-6-6-6-a4-seed1-owls-keys.html
-        The cells are 10.0 mm wide.
-        1. Ada: seed 1, route 73
-        2. Ben: seed 2, route 74
-
-        """,
-    }
-  })
-}
-
 test "a seed is refused if its name only looks blank" with scenarios {
   with_tool(() => {
     write_file("owls.txt", "Ada\n\u{a0}\n\u{200b}: seed 5\n")
@@ -391,6 +369,24 @@ test "a seed is refused if its name only looks blank" with scenarios {
     }
   })
 }
+
+test "an unreadable list is refused by name" with scenarios {
+  with_tool(() => {
+    expect run_command(owls_command)
+      == CommandResult { exit_code: 2, stderr: "mazebox: \"owls.txt\": no such file or folder\n" }
+    expect read_file(owls_sheets) is none and read_file(owls_keys) is none
+  })
+}
+
+test "a class fails as a single run does if its solid or its folder won't do" with scenarios {
+  arguments = each("box 99 99 99", "box 3 3 3 --out notes")
+  with_tool(() => {
+    write_file("owls.txt", "Ada")
+    expect run_command("{arguments} --class owls.txt") == run_command(arguments)
+  })
+}
+
+// --- Warnings of small letters ---
 
 fn warning_for(seed: u64) -> Text {
   "mazebox: the key for seed {seed} has small letters, which may be hard to read\n"
@@ -482,165 +478,4 @@ test "however a run ends, each saved key with a disk under 2.5 mm was warned of"
     warnings = command.stderr().lines().filter(line => line.contains("small letters"))
     expect warnings.map(line => "{line}\n").join("") == warnings_for(keys)
   })
-}
-
-fn set_mode(path: Path, mode: Int) {
-  scenarios.main_host().run_function(() => file_details.chmod(path, mode) catch e { panic("{e}") })
-}
-
-// Returns a file's mode, owner and group.
-fn permissions(path: Path) -> (Int, Int, Int) {
-  found = scenarios.main_host()
-    .run_function(() => file_details.metadata(path, follow: false) catch e { panic("{e}") })
-  details = found else panic("the file wasn't saved")
-  (details.mode, details.user, details.group)
-}
-
-test "a class's private files are still private after another run" with scenarios {
-  with_tool(() => {
-    make_owls("Ada")
-    for name in [owls_sheets, owls_keys] { set_mode("./{name}", 0o600) }
-    make_owls("Ada\nBen")
-    for name in [owls_sheets, owls_keys] { expect permissions("./{name}").0 == 0o600 }
-  })
-}
-
-// A file's owner can always read and write it.
-type OtherRights = Int where 0 <= it <= 0o177
-type Id = Int where 0 <= it <= 2
-
-test "a run leaves each file that it replaces with the permissions that it had" (
-  rights: [(OtherRights, Id, Id); 2],
-) with scenarios {
-  command = each("box 1 1 1 --seed 1", owls_command)
-  with_tool(() => {
-    write_file("owls.txt", "Ada")
-    paths = run_command(command).stdout.lines()[..2].map(line => line.trim_prefix("Saved ./") + "")
-    wanted = rights.map(((bits, user, group)) => (0o600 | bits, Int(user), Int(group)))
-    for at, (mode, user, group) in wanted {
-      set_mode("./{paths[at]}", mode)
-      scenarios.main_host()
-        .run_function(() => file_details.chown("./{paths[at]}", user, group) catch e {
-          panic("{e}")
-        })
-    }
-
-    expect run_command(command).exit_code == 0
-    expect paths.map(path => permissions("./{path}")) == wanted
-  })
-}
-
-test "a class's read-only sheets are replaced, and stay read-only" with scenarios {
-  with_tool(() => {
-    make_owls("Ada")
-    set_mode("./{owls_sheets}", 0o400)
-    make_owls("Ben")
-    expect owners_in(owls_sheets) == ["box 1 1 1, a4, seed 1 – 1. Ben"]
-    expect permissions("./{owls_sheets}").0 == 0o400
-  })
-}
-
-test "a class's new files have a new file's usual permissions" with scenarios {
-  with_tool(() => {
-    make_owls("Ada")
-    for name in [owls_sheets, owls_keys] { expect permissions("./{name}").0 == 0o644 }
-  })
-}
-
-test "a class's sheets take the place of a link or an empty folder" with scenarios {
-  is_link = each(true, false)
-  with_tool(() => {
-    path: Path = "./{owls_sheets}"
-    scenarios.main_host().run_function(() => {
-      (if is_link {
-        file_details.make_symlink("notes", path)
-      } else {
-        io.make_folders(path)
-      }) catch e {
-        panic("{e}")
-      }
-    })
-
-    make_owls("Ada")
-    expect owners_in(owls_sheets) == owners_in(owls_keys) and saved("notes") == "hi"
-  })
-}
-
-test "if the keys can't be saved, it says so when old sheets were removed" with scenarios {
-  has_old_sheets = each(true, false)
-  sheets = "box-6-6-6-a4-seed1-owls-sheets.html"
-  keys = "box-6-6-6-a4-seed1-owls-keys.html"
-  loss = if has_old_sheets { ", and the old sheets in ./{sheets} were already removed" } else { "" }
-
-  with_tool(() => {
-    write_file("owls.txt", "Ada\nBen\n")
-    write_file("{keys}/note.txt", "in the way\n")
-    if has_old_sheets { write_file(sheets, "old sheets\n") }
-    expect run_command("box 6 6 6 --seed 1 --class owls.txt")
-      == CommandResult { exit_code: 1, stderr: "mazebox: \"./{keys}\": it's a folder{loss}\n" }
-    expect read_file(sheets) is none
-  })
-}
-
-test "whichever disk call fails, a class says `removed` just if its old sheets are gone"
-    with scenarios {
-  set_time_limit(120s)
-  has_old_sheets = each(true, false)
-  calls = 60
-  failing_call = each(0..=calls)
-  with_tool(() => {
-    if has_old_sheets { make_owls("Ada") }
-    before = read_file(owls_sheets)
-    write_file("owls.txt", "Ben")
-    scenarios.main_host().edit_disk(disk => { disk.failing_calls = [failing_call] })
-    result = run_command(owls_command)
-    untried = scenarios.main_host().edit_disk(disk => replace(edit disk.failing_calls, []))
-
-    // So every call that a run makes has had its turn.
-    if failing_call == calls { expect not untried.is_empty() }
-
-    is_lost = has_old_sheets and result.exit_code != 0 and read_file(owls_sheets) != before
-    expect result.stderr.contains("removed") == is_lost
-    if is_lost {
-      expect result.exit_code == 1 and result.stderr.contains(owls_sheets)
-    }
-
-    if read_file(owls_sheets) is not none { expect owners_in(owls_sheets) == owners_in(owls_keys) }
-  })
-}
-
-test "a solid that no paper takes gets no advice about paper" with scenarios {
-  too_many_sides = "a prism can have at most 54 sides, or its glue tabs would be too slender"
-  (arguments, message) = each(
-    ("prism 60 1 30 --paper a0 --seed 1", too_many_sides),
-    ("prism 55 1 1", too_many_sides),
-    ("box 200 200 200", "the cells would be under 2 mm wide, so choose fewer cells"),
-  )
-  with_tool(() => {
-    expect run_command(arguments) == CommandResult { exit_code: 2, stderr: "mazebox: {message}\n" }
-  })
-}
-
-test "larger paper is suggested just if A0 takes the solid" (sample: Awkward, paper: Paper)
-    with scenarios {
-  set_time_limit(120s)
-  (solid, words) = match sample {
-    :box(width, depth, height) => (Solid.box(width, depth, height), "box {width} {depth} {height}")
-    :prism(sides, width, height) =>
-      (Solid.prism(sides, width, height), "prism {sides} {width} {height}")
-  }
-
-  if is_taken(solid, paper) { return }
-  with_tool(() => {
-    result = run_command("{words} --paper {paper.name}")
-    expect result.exit_code == 2
-    expect result.stderr.contains("paper") == is_taken(solid, :a0)
-    expect result.stderr.contains("larger paper") == is_taken(solid, :a0)
-    expect result.stderr.contains("at most 54 sides") == (solid.side_count() > 54)
-  })
-}
-
-fn is_taken(solid: Solid, paper: Paper) -> Bool {
-  _ = layout.arrange(solid, paper) catch _ { return false }
-  true
 }

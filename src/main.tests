@@ -23,6 +23,9 @@ pub fn owners_in(path: Str) -> List<Text> {
     .map(page => naming.heading(page).trim_prefix("Snake maze: ").trim_prefix("Key: ") + "")
 }
 
+// A name can be no longer than this one.
+const longest = "Marie-Thérèse Núñez-Ångströmen"
+
 pub const owls_command = "box 1 1 1 --seed 1 --class owls.txt"
 pub const owls_sheets = "box-1-1-1-a4-seed1-owls-sheets.html"
 pub const owls_keys = "box-1-1-1-a4-seed1-owls-keys.html"
@@ -34,20 +37,40 @@ pub fn make_owls(list: Str) {
 
 // --- A single run ---
 
+// `stem` is how both files' paths begin.
+fn single_saved(stem: Str, cell_size: Str, route_cells: Int, warnings: Str = "") -> CommandResult {
+  stdout = """
+    Saved {stem}-sheet.svg
+    Saved {stem}-key.svg
+    The cells are {cell_size} mm wide, and the route takes {route_cells} of them.
+
+    """
+  CommandResult { stdout, stderr: warnings }
+}
+
 test "saves a sheet and a key at the paper's size, in a new folder" with scenarios {
   with_tool(() => {
-    expect run_command("box 1 1 1 --seed 7 --paper a3 --out class/monday") == CommandResult {
-      stdout: """
-        Saved class/monday/box-1-1-1-a3-seed7-sheet.svg
-        Saved class/monday/box-1-1-1-a3-seed7-key.svg
-        The cells are 87.7 mm wide, and the route takes 6 of them.
-
-        """,
-    }
+    expect run_command("box 1 1 1 --seed 7 --paper a3 --out class/monday")
+      == single_saved("class/monday/box-1-1-1-a3-seed7", "87.7", 6)
 
     expect saved("class/monday/box-1-1-1-a3-seed7-sheet.svg")
       .contains("width='297mm' height='420mm'")
     expect saved("class/monday/box-1-1-1-a3-seed7-key.svg").contains("Key: box 1 1 1, a3, seed 7")
+  })
+}
+
+test "saves in this folder, on A4, unless it's told otherwise" with scenarios {
+  (arguments, stem, cell_size, route_cells) = each(
+    ("box 6 6 6 --seed 1", "./box-6-6-6-a4-seed1", "10.0", 73),
+    (
+      "prism 6 4 5 --paper letter --seed 12 -o print/monday",
+      "print/monday/prism-6-4-5-letter-seed12",
+      "9.8",
+      59,
+    ),
+  )
+  with_tool(() => {
+    expect run_command(arguments) == single_saved(stem, cell_size, route_cells)
   })
 }
 
@@ -63,43 +86,44 @@ test "the seed that's printed on a sheet makes it again" with scenarios {
 
 // --- A class ---
 
-test "saves a class's sheets and keys in two files" with scenarios {
-  with_tool(() => {
-    write_file("owls.txt", "Ada\nBen\n")
-    expect run_command("box 6 6 6 --seed 1 --class owls.txt") == CommandResult {
-      stdout: """
-        Saved ./box-6-6-6-a4-seed1-owls-sheets.html
-        Saved ./box-6-6-6-a4-seed1-owls-keys.html
-        The cells are 10.0 mm wide.
-        1. Ada: seed 1, route 73
-        2. Ben: seed 2, route 74
+// `stem` is how both files' paths begin, and `children` has the line that's printed for each.
+fn class_saved(stem: Str, cell_size: Str, children: [Text], warnings: Str = "") -> CommandResult {
+  stdout = """
+    Saved {stem}-sheets.html
+    Saved {stem}-keys.html
+    The cells are {cell_size} mm wide.
+    {children.join("\n")}
 
-        """,
-    }
+    """
+  CommandResult { stdout, stderr: warnings }
+}
+
+fn expect_cube_class(list: Str, children: [Text], seed: u64 = 1) {
+  with_tool(() => {
+    write_file("owls.txt", list)
+    expect run_command("box 6 6 6 --seed {seed} --class owls.txt")
+      == class_saved("./box-6-6-6-a4-seed{seed}-owls", "10.0", children)
   })
 }
 
+test "saves a class's sheets and keys in two files" with scenarios {
+  expect_cube_class("Ada\nBen\n", ["1. Ada: seed 1, route 73", "2. Ben: seed 2, route 74"])
+}
+
 test "every child has one sheet and its key, in the list's order" with scenarios {
-  longest = "Marie-Thérèse Núñez-Ångströmen"
   with_tool(() => {
     write_file(
       "lists/year.3.txt",
       "\u{feff}Sam\r\n\r\n \tZoë O'Neil \r\nSam\r\n  \r\nKit & <Bo>\r\n{longest}",
     )
     command = "prism 6 4 5 --paper letter --seed 12 --class lists/year.3.txt --out print"
-    expect run_command(command) == CommandResult {
-      stdout: """
-        Saved print/prism-6-4-5-letter-seed12-year.3-sheets.html
-        Saved print/prism-6-4-5-letter-seed12-year.3-keys.html
-        The cells are 9.8 mm wide.
-        1. Sam: seed 12, route 59
-        2. Zoë O'Neil: seed 13, route 61
-        3. Sam: seed 14, route 59
-        4. Kit & <Bo>: seed 15, route 59
-        5. {longest}: seed 16, route 60
-
-        """,
-    }
+    expect run_command(command) == class_saved("print/prism-6-4-5-letter-seed12-year.3", "9.8", [
+      "1. Sam: seed 12, route 59",
+      "2. Zoë O'Neil: seed 13, route 61",
+      "3. Sam: seed 14, route 59",
+      "4. Kit & <Bo>: seed 15, route 59",
+      "5. {longest}: seed 16, route 60",
+    ])
 
     sheets = pages_in("print/prism-6-4-5-letter-seed12-year.3-sheets.html")
     keys = pages_in("print/prism-6-4-5-letter-seed12-year.3-keys.html")
@@ -123,71 +147,39 @@ test "a class's fresh seed makes the same set again" with scenarios {
   })
 }
 
-test "a name may have `seed` in it, if no number comes next" with scenarios {
-  with_tool(() => {
-    write_file("owls.txt", "Seedlings 2\nTable 3: Seed\nSeed: seed 500\n")
-    expect run_command("box 6 6 6 --seed 1 --class owls.txt") == CommandResult {
-      stdout: """
-        Saved ./box-6-6-6-a4-seed1-owls-sheets.html
-        Saved ./box-6-6-6-a4-seed1-owls-keys.html
-        The cells are 10.0 mm wide.
-        1. Seedlings 2: seed 1, route 73
-        2. Table 3: Seed: seed 2, route 74
-        3. Seed: seed 500, route 72
-
-        """,
-    }
-  })
-}
-
-test "a line that only looks blank isn't a child" with scenarios {
-  with_tool(() => {
-    write_file("owls.txt", "Ada\n\u{a0}\n\u{200b}\n\u{feff}\r\n\u{3000}\t\u{200e}\nBen\n")
-    expect run_command("box 6 6 6 --seed 1 --class owls.txt") == CommandResult {
-      stdout: """
-        Saved ./box-6-6-6-a4-seed1-owls-sheets.html
-        Saved ./box-6-6-6-a4-seed1-owls-keys.html
-        The cells are 10.0 mm wide.
-        1. Ada: seed 1, route 73
-        2. Ben: seed 2, route 74
-
-        """,
-    }
-  })
-}
-
 // --- Kept seeds ---
 
 test "a child keeps the seed on their line, and the others are dealt theirs" with scenarios {
-  (seed, list, children) = each(
-    (
-      "1",
-      "Ada\nBen: seed 500\nCleo\n",
-      "1. Ada: seed 1, route 73\n2. Ben: seed 500, route 72\n3. Cleo: seed 2, route 74\n",
-    ),
-    (
-      "18446744073709551615",
-      "Ada: seed 800\nBen\nCleo: seed 600\nDev\nEli\n",
-      """
-        1. Ada: seed 800, route 73
-        2. Ben: seed 18446744073709551615, route 73
-        3. Cleo: seed 600, route 73
-        4. Dev: seed 0, route 73
-        5. Eli: seed 1, route 73
+  expect_cube_class("Ada\nBen: seed 500\nCleo\n", [
+    "1. Ada: seed 1, route 73",
+    "2. Ben: seed 500, route 72",
+    "3. Cleo: seed 2, route 74",
+  ])
+}
 
-        """,
-    ),
+test "the seeds that are dealt around kept ones go on from 0 after the largest" with scenarios {
+  expect_cube_class(
+    "Ada: seed 800\nBen\nCleo: seed 600\nDev\nEli\n",
+    [
+      "1. Ada: seed 800, route 73",
+      "2. Ben: seed 18446744073709551615, route 73",
+      "3. Cleo: seed 600, route 73",
+      "4. Dev: seed 0, route 73",
+      "5. Eli: seed 1, route 73",
+    ],
+    seed: 18446744073709551615,
   )
+}
+
+test "a seed is skipped if its route is like one that a later child keeps" with scenarios {
   with_tool(() => {
-    write_file("owls.txt", list)
-    expect run_command("box 6 6 6 --seed {seed} --class owls.txt") == CommandResult {
-      stdout: """
-        Saved ./box-6-6-6-a4-seed{seed}-owls-sheets.html
-        Saved ./box-6-6-6-a4-seed{seed}-owls-keys.html
-        The cells are 10.0 mm wide.
-        {children}
-        """,
-    }
+    write_file("owls.txt", "Ada\nBen\nCleo: seed003\n")
+    expect run_command("box 3 3 3 --seed 1 --class owls.txt")
+      == class_saved("./box-3-3-3-a4-seed1-owls", "20.0", [
+        "1. Ada: seed 2, route 19",
+        "2. Ben: seed 5, route 19",
+        "3. Cleo: seed 3, route 19",
+      ])
   })
 }
 
@@ -195,17 +187,11 @@ test "the files are named for --seed even if every child keeps another" with sce
   with_tool(() => {
     write_file("lists/year.3.txt", "Sam: seed 90210\nSam: seed 0\nZoë: seed 18446744073709551615\n")
     command = "prism 6 4 5 --paper letter --seed 7 --class lists/year.3.txt --out print"
-    expect run_command(command) == CommandResult {
-      stdout: """
-        Saved print/prism-6-4-5-letter-seed7-year.3-sheets.html
-        Saved print/prism-6-4-5-letter-seed7-year.3-keys.html
-        The cells are 9.8 mm wide.
-        1. Sam: seed 90210, route 59
-        2. Sam: seed 0, route 58
-        3. Zoë: seed 18446744073709551615, route 57
-
-        """,
-    }
+    expect run_command(command) == class_saved("print/prism-6-4-5-letter-seed7-year.3", "9.8", [
+      "1. Sam: seed 90210, route 59",
+      "2. Sam: seed 0, route 58",
+      "3. Zoë: seed 18446744073709551615, route 57",
+    ])
 
     sheets = pages_in("print/prism-6-4-5-letter-seed7-year.3-sheets.html")
     expect naming.heading(sheets[2])
@@ -214,26 +200,20 @@ test "the files are named for --seed even if every child keeps another" with sce
 }
 
 test "a kept seed is in its child's headings, and only their name is on the solid" with scenarios {
-  longest = "Marie-Thérèse Núñez-Ångströmen"
   with_tool(() => {
     write_file(
       "owls.txt",
       "\u{feff}{longest}: seed 314159\r\n\r\nTable 2: Owls\r\n \tKit & <Bo> \t: seed \t 42 \r\n"
         + "Table 3: Wrens: seed 7000\r\nDev",
     )
-    expect run_command("box 4 5 6 --seed 20 --class owls.txt") == CommandResult {
-      stdout: """
-        Saved ./box-4-5-6-a4-seed20-owls-sheets.html
-        Saved ./box-4-5-6-a4-seed20-owls-keys.html
-        The cells are 12.9 mm wide.
-        1. {longest}: seed 314159, route 52
-        2. Table 2: Owls: seed 20, route 51
-        3. Kit & <Bo>: seed 42, route 51
-        4. Table 3: Wrens: seed 7000, route 50
-        5. Dev: seed 21, route 51
-
-        """,
-    }
+    expect run_command("box 4 5 6 --seed 20 --class owls.txt")
+      == class_saved("./box-4-5-6-a4-seed20-owls", "12.9", [
+        "1. {longest}: seed 314159, route 52",
+        "2. Table 2: Owls: seed 20, route 51",
+        "3. Kit & <Bo>: seed 42, route 51",
+        "4. Table 3: Wrens: seed 7000, route 50",
+        "5. Dev: seed 21, route 51",
+      ])
 
     sheets = pages_in("box-4-5-6-a4-seed20-owls-sheets.html")
     keys = pages_in("box-4-5-6-a4-seed20-owls-keys.html")
@@ -250,33 +230,36 @@ test "a kept seed is in its child's headings, and only their name is on the soli
 
 // --- Refused command lines and solids ---
 
-test "says why it can't make a maze" with scenarios {
-  (arguments, exit_code, message) = each(
-    ("", u8(2), "a command is needed (see --help)"),
-    ("box 3 0 3", u8(2), "DEPTH: must be at least 1 (see --help)"),
-    ("prism 2 3 3", u8(2), "SIDES: must be at least 3 (see --help)"),
-    (
-      "box 99 99 99",
-      u8(2),
-      "the cells would be under 2 mm wide, so choose fewer cells or larger paper",
-    ),
-    ("box 3 3 3 --out notes", u8(1), "\"notes\": it isn't a folder"),
+fn refused(message: Str) -> CommandResult {
+  CommandResult { exit_code: 2, stderr: "mazebox: {message}\n" }
+}
+
+test "a wrong command line is refused" with scenarios {
+  (arguments, message) = each(
+    ("", "a command is needed"),
+    ("box 3 0 3", "DEPTH: must be at least 1"),
+    ("prism 2 3 3", "SIDES: must be at least 3"),
   )
   with_tool(() => {
-    expect run_command(arguments) == CommandResult { exit_code, stderr: "mazebox: {message}\n" }
+    expect run_command(arguments) == refused("{message} (see --help)")
   })
 }
 
-test "a solid that no paper takes gets no advice about paper" with scenarios {
+test "a refused solid is told why, and what to choose instead" with scenarios {
+  tiny_cells = "the cells would be under 2 mm wide, so choose fewer cells"
+  thin_tabs = "the glue tabs would be under 1 mm deep, so choose a simpler solid"
   too_many_sides = "a prism can have at most 54 sides, or its glue tabs would be too slender"
   (arguments, message) = each(
-    ("prism 60 1 30 --paper a0 --seed 1", too_many_sides),
-    ("prism 55 1 1", too_many_sides),
-    ("box 200 200 200", "the cells would be under 2 mm wide, so choose fewer cells"),
+    ("box 31 31 31 --seed 1", "{tiny_cells} or larger paper"),
+    ("box 99 99 99", "{tiny_cells} or larger paper"),
+    ("box 1 99 1", "{thin_tabs} or larger paper"),
+    // No paper takes these.
+    ("box 200 200 200", "{tiny_cells}"),
+    ("prism 40 1 400 --paper a0", "{thin_tabs}"),
+    ("prism 60 1 30 --paper a0 --seed 1", "{too_many_sides}"),
+    ("prism 55 1 1", "{too_many_sides}"),
   )
-  with_tool(() => {
-    expect run_command(arguments) == CommandResult { exit_code: 2, stderr: "mazebox: {message}\n" }
-  })
+  with_tool(() => { expect run_command(arguments) == refused(message) })
 }
 
 test "larger paper is suggested just if A0 takes the solid" (sample: Awkward, paper: Paper)
@@ -305,76 +288,36 @@ fn is_taken(solid: Solid, paper: Paper) -> Bool {
 
 // --- Refused classes ---
 
-test "a refused class leaves the last run's files alone" with scenarios {
-  bad_seed = "the seed must be in digits, from 0 to 18446744073709551615"
-  (list, copies, message) = each(
-    (
-      "Ada\n\nMarie-Thérèse Núñez-Ångströmens\nB\ten\n",
-      1,
-      "\"owls.txt\": line 3: the name has more than 30 characters",
-    ),
-    ("Sam\n", 41, "\"owls.txt\": a class needs 1 to 40 names, and this list has 41"),
-    ("\n", 1, "\"owls.txt\": a class needs 1 to 40 names, and this list has 0"),
-    ("Sam\n", 11, "found only 10 different routes for 11 children, so choose more cells"),
-    ("Ada: seed 500\n\nBen: seed 18446744073709551616\n", 1, "\"owls.txt\": line 3: {bad_seed}"),
-    ("Ada\nBen: seed 12, route 74\nCleo: seed\n", 1, "\"owls.txt\": line 2: {bad_seed}"),
-    (
-      "Ada\nBen: seed 500\nCleo\n : seed 600\n",
-      1,
-      "\"owls.txt\": line 4: there's no name before the seed",
-    ),
-    (
-      "Ada: seed 500\nMarie-Thérèse Núñez-Ångströmens: seed 600\n",
-      1,
-      "\"owls.txt\": line 2: the name has more than 30 characters",
-    ),
-    (
-      "Ada\nBen: seed 500\n\n",
-      2,
-      "line 5: the seed's route is like line 2's, so take the seed off one of them",
-    ),
-  )
+// The list is refused with this message, and the last run's files are left alone.
+fn expect_refused_class(list: Str, message: Str) {
   with_tool(() => {
     make_owls("Ada")
     before = (saved(owls_sheets), saved(owls_keys))
-    write_file("owls.txt", list.repeat(copies))
-    expect run_command(owls_command)
-      == CommandResult { exit_code: 2, stderr: "mazebox: {message}\n" }
+    write_file("owls.txt", list)
+    expect run_command(owls_command) == refused(message)
     expect (saved(owls_sheets), saved(owls_keys)) == before
   })
 }
 
-test "a mistyped seed is refused, with how to write it" with scenarios {
-  (list, line) = each(
-    ("Ada\nBen: Seed 500\n", 2),
-    ("Ada\nBen:seed 500\n", 2),
-    ("Ada\nBen seed 500\n", 2),
-    ("Ada\nBen:  seed 500\n", 2),
-    ("Ada: seed 500\n\nBen:\u{a0}seed 7\nCleo seed 8\n", 3),
+test "a class is refused if its solid has too few routes" with scenarios {
+  expect_refused_class(
+    "Sam\n".repeat(11),
+    "found only 10 different routes for 11 children, so choose more cells",
   )
-  message = "the name looks like a mistyped seed, so to keep one, write it as in `Ben: seed 500`"
-  with_tool(() => {
-    write_file("owls.txt", list)
-    expect run_command("box 6 6 6 --seed 1 --class owls.txt")
-      == CommandResult { exit_code: 2, stderr: "mazebox: \"owls.txt\": line {line}: {message}\n" }
-  })
 }
 
-test "a seed is refused if its name only looks blank" with scenarios {
-  with_tool(() => {
-    write_file("owls.txt", "Ada\n\u{a0}\n\u{200b}: seed 5\n")
-    expect run_command("box 6 6 6 --seed 1 --class owls.txt") == CommandResult {
-      exit_code: 2,
-      stderr: "mazebox: \"owls.txt\": line 3: there's no name before the seed\n",
-    }
-  })
+test "a class is refused if two children keep the same seed" with scenarios {
+  expect_refused_class(
+    "Ada\nBen: seed 500\n\n".repeat(2),
+    "line 5: the seed's route is like line 2's, so take the seed off one of them",
+  )
 }
 
-test "an unreadable list is refused by name" with scenarios {
+test "a class is refused if two children keep seeds whose routes are alike" with scenarios {
   with_tool(() => {
-    expect run_command(owls_command)
-      == CommandResult { exit_code: 2, stderr: "mazebox: \"owls.txt\": no such file or folder\n" }
-    expect read_file(owls_sheets) is none and read_file(owls_keys) is none
+    write_file("owls.txt", "Ada: seed 1\nBen\n\nCleo: seed 3\n")
+    expect run_command("box 3 3 3 --seed 1 --class owls.txt")
+      == refused("line 4: the seed's route is like line 1's, so take the seed off one of them")
   })
 }
 
@@ -383,6 +326,62 @@ test "a class fails as a single run does if its solid or its folder won't do" wi
   with_tool(() => {
     write_file("owls.txt", "Ada")
     expect run_command("{arguments} --class owls.txt") == run_command(arguments)
+  })
+}
+
+// --- Reading a class's list ---
+
+test "a name may have `seed` in it, if no number comes next" with scenarios {
+  expect_cube_class("Seedlings 2\nTable 3: Seed\nSeed: seed 500\n", [
+    "1. Seedlings 2: seed 1, route 73",
+    "2. Table 3: Seed: seed 2, route 74",
+    "3. Seed: seed 500, route 72",
+  ])
+}
+
+test "a line that only looks blank isn't a child" with scenarios {
+  expect_cube_class("Ada\n\u{a0}\n\u{200b}\n\u{feff}\r\n\u{3000}\t\u{200e}\nBen\n", [
+    "1. Ada: seed 1, route 73",
+    "2. Ben: seed 2, route 74",
+  ])
+}
+
+test "a list is refused at its first bad line" with scenarios {
+  too_long = "the name has more than 30 characters"
+  no_name = "there's no name before the seed"
+  bad_seed = "the seed must be in digits, from 0 to 18446744073709551615"
+  mistyped = "the name looks like a mistyped seed, so to keep one, write it as in `Ben: seed 500`"
+  (list, line, reason) = each(
+    ("Ada\n\n{longest}s\nB\ten\n", 3, too_long),
+    ("Ada: seed 500\n{longest}s: seed 600\n", 2, too_long),
+    ("Ada\nBen: seed 500\nCleo\n : seed 600\n", 4, no_name),
+    ("Ada\n\u{a0}\n\u{200b}: seed 5\n", 3, no_name),
+    ("Ada: seed 500\n\nBen: seed 18446744073709551616\n", 3, bad_seed),
+    ("Ada\nBen: seed 12, route 74\nCleo: seed\n", 2, bad_seed),
+    ("Ada\nBen: Seed 500\n", 2, mistyped),
+    ("Ada\nBen:seed 500\n", 2, mistyped),
+    ("Ada\nBen seed 500\n", 2, mistyped),
+    ("Ada\nBen:  seed 500\n", 2, mistyped),
+    ("Ada: seed 500\n\nBen:\u{a0}seed 7\nCleo seed 8\n", 3, mistyped),
+  )
+  expect_refused_class(list, "\"owls.txt\": line {line}: {reason}")
+}
+
+test "a list is refused if it has too few names or too many" with scenarios {
+  names = each(0, 41)
+  expect_refused_class(
+    "Sam\n".repeat(names) + "\n",
+    "\"owls.txt\": a class needs 1 to 40 names, and this list has {names}",
+  )
+}
+
+test "an unreadable list is refused by name" with scenarios {
+  with_tool(() => {
+    expect run_command(owls_command) == refused("\"owls.txt\": no such file or folder")
+    write_file("owls.txt", "Ada\n")
+    expect run_command("box 3 3 3 --seed 1 --class wrens.txt")
+      == refused("\"wrens.txt\": no such file or folder")
+    expect read_file(owls_sheets) is none and read_file(owls_keys) is none
   })
 }
 
@@ -398,15 +397,8 @@ const crowded_prism = "prism 45 2 18"
 test "a key with small letters is saved with a warning" with scenarios {
   set_time_limit(120s)
   with_tool(() => {
-    expect run_command("{crowded_prism} --seed 201922") == CommandResult {
-      stdout: """
-        Saved ./prism-45-2-18-a4-seed201922-sheet.svg
-        Saved ./prism-45-2-18-a4-seed201922-key.svg
-        The cells are 2.7 mm wide, and the route takes 639 of them.
-
-        """,
-      stderr: warning_for(201922),
-    }
+    expect run_command("{crowded_prism} --seed 201922")
+      == single_saved("./prism-45-2-18-a4-seed201922", "2.7", 639, warnings: warning_for(201922))
   })
 }
 
@@ -414,34 +406,27 @@ test "a class is warned of just the keys that have small letters" with scenarios
   set_time_limit(120s)
   with_tool(() => {
     write_file("owls.txt", "Ada\nBen\nCleo\n")
-    expect run_command("{crowded_prism} --seed 201921 --class owls.txt") == CommandResult {
-      stdout: """
-        Saved ./prism-45-2-18-a4-seed201921-owls-sheets.html
-        Saved ./prism-45-2-18-a4-seed201921-owls-keys.html
-        The cells are 2.7 mm wide.
-        1. Ada: seed 201921, route 617
-        2. Ben: seed 201922, route 639
-        3. Cleo: seed 201923, route 604
-
-        """,
-      stderr: warning_for(201922),
-    }
+    expect run_command("{crowded_prism} --seed 201921 --class owls.txt") == class_saved(
+      "./prism-45-2-18-a4-seed201921-owls",
+      "2.7",
+      [
+        "1. Ada: seed 201921, route 617",
+        "2. Ben: seed 201922, route 639",
+        "3. Cleo: seed 201923, route 604",
+      ],
+      warnings: warning_for(201922),
+    )
   })
 }
 
 test "a class whose letters have all found room gets no warning" with scenarios {
   with_tool(() => {
     write_file("owls.txt", "Ada\nBen\n")
-    expect run_command("prism 12 8 8 --seed 420 --class owls.txt") == CommandResult {
-      stdout: """
-        Saved ./prism-12-8-8-a4-seed420-owls-sheets.html
-        Saved ./prism-12-8-8-a4-seed420-owls-keys.html
-        The cells are 3.3 mm wide.
-        1. Ada: seed 420, route 395
-        2. Ben: seed 421, route 451
-
-        """,
-    }
+    expect run_command("prism 12 8 8 --seed 420 --class owls.txt")
+      == class_saved("./prism-12-8-8-a4-seed420-owls", "3.3", [
+        "1. Ada: seed 420, route 395",
+        "2. Ben: seed 421, route 451",
+      ])
   })
 }
 

@@ -58,6 +58,13 @@ test "two lists of the same name, run at once, leave sheets and keys that match"
 
 // --- Saves that fail ---
 
+test "a run fails if its folder is a file" with scenarios {
+  with_tool(() => {
+    expect run_command(each("box 3 3 3 --out notes", "box 3 3 3 --seed 1 --out notes"))
+      == CommandResult { exit_code: 1, stderr: "mazebox: \"notes\": it isn't a folder\n" }
+  })
+}
+
 test "if the keys can't be saved, it says so when old sheets were removed" with scenarios {
   has_old_sheets = each(true, false)
   sheets = "box-6-6-6-a4-seed1-owls-sheets.html"
@@ -103,15 +110,17 @@ test "whichever disk call fails, a class says `removed` just if its old sheets a
 
 // --- Replacing files ---
 
-fn set_mode(path: Path, mode: Int) {
-  scenarios.main_host().run_function(() => file_details.chmod(path, mode) catch e { panic("{e}") })
+// Makes a file call of the test's own on the simulated machine.
+fn on_machine<T: Owned>(call: fn() -> T fails io.Error) -> T {
+  scenarios.main_host().run_function(() => call() catch e { panic("{e}") })
 }
+
+fn set_mode(path: Path, mode: Int) { on_machine(() => file_details.chmod(path, mode)) }
 
 // Returns a file's mode, owner and group.
 fn permissions(path: Path) -> (Int, Int, Int) {
-  found = scenarios.main_host()
-    .run_function(() => file_details.metadata(path, follow: false) catch e { panic("{e}") })
-  details = found else panic("the file wasn't saved")
+  details =
+    on_machine(() => file_details.metadata(path, follow: false)) else panic("the file wasn't saved")
   (details.mode, details.user, details.group)
 }
 
@@ -145,10 +154,7 @@ test "a run leaves each file that it replaces with the permissions that it had" 
     wanted = rights.map(((bits, user, group)) => (0o600 | bits, Int(user), Int(group)))
     for at, (mode, user, group) in wanted {
       set_mode("./{paths[at]}", mode)
-      scenarios.main_host()
-        .run_function(() => file_details.chown("./{paths[at]}", user, group) catch e {
-          panic("{e}")
-        })
+      on_machine(() => file_details.chown("./{paths[at]}", user, group))
     }
 
     expect run_command(command).exit_code == 0
@@ -170,14 +176,8 @@ test "a class's sheets take the place of a link or an empty folder" with scenari
   is_link = each(true, false)
   with_tool(() => {
     path: Path = "./{owls_sheets}"
-    scenarios.main_host().run_function(() => {
-      (if is_link {
-        file_details.make_symlink("notes", path)
-      } else {
-        io.make_folders(path)
-      }) catch e {
-        panic("{e}")
-      }
+    on_machine(() => {
+      if is_link { file_details.make_symlink("notes", path) } else { io.make_folders(path) }
     })
 
     make_owls("Ada")

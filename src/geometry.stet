@@ -27,6 +27,16 @@ pub fn Segment.outward(self) -> Point { -@direction().perpendicular() }
 // For a polygon's side, returns how far inside it the point is. That's negative if it's outside.
 pub fn Segment.inset(self, point: Point) -> F64 { (@from - point).dot(@outward()) }
 
+// Segments that only touch don't cross.
+pub fn Segment.crosses(self, other: Segment) -> Bool { @splits(other) and other.splits(self) }
+
+// Returns whether the other segment has an end on each side of the line through this one.
+fn Segment.splits(self, other: Segment) -> Bool {
+  back = Segment { from: @to, to: @from }
+  max(@inset(other.from), @inset(other.to)) >= tolerance
+    and max(back.inset(other.from), back.inset(other.to)) >= tolerance
+}
+
 // Returns the side that runs from this corner to the next.
 pub fn side(polygon: [Point], corner: Int) -> Segment {
   Segment { from: polygon[corner], to: polygon[(corner + 1) % polygon.size] }

@@ -27,6 +27,14 @@ test "polygons overlap only if they share some area" {
   expect not overlap(polygon, [vec2(6.0, 3.0), vec2(6.0, 6.0), vec2(3.0, 6.0)])
 }
 
+test "segments cross only if each passes through the other" {
+  level = Segment { from: vec2(0.0, 0.0), to: vec2(4.0, 0.0) }
+  expect level.crosses(Segment { from: vec2(1.0, -1.0), to: vec2(2.0, 1.0) })
+  expect not level.crosses(Segment { from: vec2(5.0, -1.0), to: vec2(5.0, 1.0) })
+  expect not level.crosses(Segment { from: vec2(1.0, 0.0), to: vec2(2.0, 1.0) })
+  expect not level.crosses(level)
+}
+
 test "a placement lays one segment on another" {
   segment = Segment { from: vec2(1.0, 1.0), to: vec2(3.0, 1.0) }
   target = Segment { from: vec2(5.0, 5.0), to: vec2(5.0, 7.0) }

@@ -9,10 +9,10 @@ const full_radius = 2.8
 // An open wall on a seam, where the route leaves the net and where it comes back.
 pub data Crossing { exit: Segment, entrance: Segment }
 
-// `crossing` counts along the route from 0, and `door` is the point that the label is for.
-pub data Label { crossing: Int, door: Point, center: Point, radius: F64 }
+// `crossing` counts along the route from 0, and `door` is its exit or its entrance.
+pub data Label { crossing: Int, door: Segment, center: Point, radius: F64 }
 
-pub fn Label.pointer(self) -> Segment { Segment { from: @door, to: @center } }
+pub fn Label.pointer(self) -> Segment { Segment { from: @door.middle(), to: @center } }
 
 // On a disk under 2.5 mm wide, a letter is hard to read.
 pub fn Label.is_small(self) -> Bool { 2.0 * @radius < 2.5 }
@@ -31,7 +31,9 @@ pub spec fn mark_in_order(labels: [Label], crossings: [Crossing]) -> Bool {
 }
 
 spec fn marks(label: Label, crossing: Int, door: Segment) -> Bool {
-  label.crossing == crossing and identical(label.door, door.middle())
+  label.crossing == crossing
+    and identical(label.door, door)
+    and identical(label.pointer().from, door.middle())
 }
 
 spec fn none_is_smaller(labels: [Label], before: [Label]) -> Bool {
@@ -47,17 +49,47 @@ pub data Backdrop { area: Bounds, faces: List<List<Point>>, route: List<List<Poi
 pub fn place(crossings: [Crossing], backdrop: Backdrop) -> List<Label> {
   claim mark_in_order(result, crossings)
 
-  // They start at the largest size at which all fit. This ends, since a disk that's small enough
-  // fits just outside its door.
-  var radius = full_radius, too_large = List<F64>()
-  loop {
-    if place_at_size(crossings, backdrop, radius) is some(labels) {
-      return grown(labels, too_large.reversed(), crossings, backdrop)
-    }
+  (radius, labels) = place_at_largest_size(crossings, backdrop)
+  grown(labels, radii_above(radius), crossings, backdrop)
+}
 
-    too_large.push(radius)
-    radius *= 0.8
+fn next_smaller(radius: F64) -> F64 { 0.8 * radius }
+
+// Returns the sizes that a label of this one could grow to, from the smallest up.
+fn radii_above(radius: F64) -> List<F64> {
+  var radii = List<F64>(), larger = full_radius
+  while larger > radius {
+    radii.push(larger)
+    larger = next_smaller(larger)
   }
+
+  radii.reversed()
+}
+
+// Returns the largest radius at which all of the labels fit, and the labels at that size.
+fn place_at_largest_size(crossings: [Crossing], backdrop: Backdrop) -> (F64, List<Label>) {
+  claim mark_in_order(result.1, crossings)
+
+  // This ends, since a disk that's small enough fits just outside its door.
+  var radius = full_radius
+  loop {
+    if place_at_size(crossings, backdrop, radius) is some(labels) { return (radius, labels) }
+    radius = next_smaller(radius)
+  }
+}
+
+fn place_at_size(crossings: [Crossing], backdrop: Backdrop, radius: F64) -> List<Label>? {
+  claim if result is some(labels) { mark_in_order(labels, crossings) }
+
+  var labels = List<Label>()
+  for crossing, doors in crossings {
+    exit = Request { crossing, door: doors.exit, radius }
+    entrance = Request { crossing, door: doors.entrance, radius }
+    labels.push(try find_room(exit, labels, crossings, backdrop))
+    labels.push(try find_room(entrance, labels, crossings, backdrop))
+  }
+
+  labels
 }
 
 // Gives each label the largest of these radii that it has room for. They all try one size before
@@ -73,12 +105,11 @@ fn grown(placed: [Label], radii: [F64], crossings: [Crossing], backdrop: Backdro
     has_moved = false
     for radius in radii {
       for at in 0..labels.size {
-        if not (labels[at].radius < radius) { continue }
+        label = labels[at]
+        if not (label.radius < radius) { continue }
+        larger = Request { crossing: label.crossing, door: label.door, radius }
         others = labels[..at] + labels[at + 1..]
-        space = Space { radius, centers: backdrop.area.shrunk(radius), crossings, labels: others }
-        doors = crossings[at / 2]
-        door = if at % 2 == 0 { doors.exit } else { doors.entrance }
-        labels[at] = space.label_for(at / 2, door, backdrop) else continue
+        labels[at] = find_room(larger, others, crossings, backdrop) else continue
         has_moved = true
       }
     }
@@ -87,75 +118,117 @@ fn grown(placed: [Label], radii: [F64], crossings: [Crossing], backdrop: Backdro
   labels
 }
 
-fn place_at_size(crossings: [Crossing], backdrop: Backdrop, radius: F64) -> List<Label>? {
-  claim if result is some(labels) { mark_in_order(labels, crossings) }
+// A label that has no place yet.
+data Request { crossing: Int, door: Segment, radius: F64 }
 
-  var space = Space { radius, centers: backdrop.area.shrunk(radius), crossings }
-  for crossing, doors in crossings {
-    space.labels.push(try space.label_for(crossing, doors.exit, backdrop))
-    space.labels.push(try space.label_for(crossing, doors.entrance, backdrop))
+// What a disk has to stay off, how far to look from its door, and how far to turn from straight
+// ahead.
+data Search { obstacles: [List<Point>], max_distance: F64, max_turn: F64 }
+
+// A label goes in front of its door and off the net. If the door opens on too narrow a gap for
+// that, it goes on a face, where it only hides dead ends.
+fn find_room(
+  request: Request,
+  others: [Label],
+  crossings: [Crossing],
+  backdrop: Backdrop,
+) -> Label? {
+  Request { crossing, door, radius } = request
+  in_front = Search {
+    obstacles: backdrop.faces,
+    max_distance: door.length() + 4.0 * radius,
+    max_turn: tau / 4.0,
   }
 
-  space.labels
-}
+  all_around = Search {
+    obstacles: backdrop.route,
+    max_distance: 2.0 * door.length() + 20.0 * radius,
+    max_turn: tau / 2.0,
+  }
 
-type Space { radius: F64, centers: Bounds, crossings: [Crossing], labels: List<Label> = [] }
+  for search in [in_front, all_around] {
+    space = Space(request, search, others, crossings, backdrop.area)
+    center = space.nearest_spot(search) else continue
+    return Label { crossing, door, center, radius }
+  }
+
+  none
+}
 
 // Returns how far things have to stay from a label of this radius.
 fn gap_for(radius: F64) -> F64 { 0.3 * radius }
 
-// How far to look from a door, and how far to turn from straight ahead.
-data Search { max_distance: F64, max_turn: F64 }
+// Returns how far an obstacle has to stay from the center of a label of this radius.
+fn clearance_for(radius: F64) -> F64 { radius + gap_for(radius) }
 
-// A label goes in front of its door and off the net. If the door opens on too narrow a gap for
-// that, it goes on a face, where it only hides dead ends.
-fn Space.label_for(self, crossing: Int, door: Segment, backdrop: Backdrop) -> Label? {
-  in_front = Search { max_distance: door.length() + 4.0 * @radius, max_turn: tau / 4.0 }
-  all_around = Search { max_distance: 2.0 * door.length() + 20.0 * @radius, max_turn: tau / 2.0 }
-  center = @nearest_spot(crossing, door, backdrop.faces, in_front)
-    else @nearest_spot(crossing, door, backdrop.route, all_around)
-  Label { crossing, door: door.middle(), center: try center, radius: @radius }
+// All that could be in one label's way.
+type Space {
+  request: Request,
+  centers: Bounds,
+  obstacles: List<List<Point>>,
+  neighbors: List<Label>,
+  crossings: [Crossing],
 }
 
-// Searches widening arcs around the door, each from straight ahead out to both sides.
-fn Space.nearest_spot(
-  self,
-  crossing: Int,
-  door: Segment,
-  obstacles: [List<Point>],
+// Leaves out what the search can't reach. The nearest labels are the likeliest to be in the way, so
+// they come first.
+fn Space.new(
+  request: Request,
   search: Search,
-) -> Point? {
-  Search { max_distance, max_turn } = search
-  clearance = @radius + gap_for(@radius)
-  nearby = obstacles.filter(each => is_near(each, door.middle(), max_distance + clearance))
+  others: [Label],
+  crossings: [Crossing],
+  area: Bounds,
+) -> Space {
+  start = request.door.middle()
+  obstacle_reach = search.max_distance + clearance_for(request.radius)
+  label_reach = search.max_distance + 2.0 * full_radius + gap_for(full_radius)
+  Space {
+    request,
+    centers: area.shrunk(request.radius),
+    obstacles: search.obstacles.filter(each => is_near(each, start, obstacle_reach)),
+    neighbors: others
+      .filter(label => label.pointer().distance_to(start) < label_reach)
+      .sorted_by(label => label.pointer().distance_to(start)),
+    crossings,
+  }
+}
 
-  // Only labels within reach can be in the way. The nearest are the likeliest, so they come first.
-  reach = max_distance + 2.0 * full_radius + gap_for(full_radius)
-  neighbors = @labels
-    .filter(label => label.pointer().distance_to(door.middle()) < reach)
-    .sorted_by(label => label.pointer().distance_to(door.middle()))
-  stride = @radius / 3.0
-  var distance = @radius + 2.0 * stride
-  while distance < max_distance {
-    var angle = 0.0
-    while angle < max_turn {
-      for turn in [angle, -angle] {
-        center = door.middle() + door.outward().rotate(geometry.heading(turn)) * distance
-        pointer = Segment { from: door.middle(), to: center }
-        is_free = @centers.contains(center)
-          and neighbors.all(label => @stands_apart(crossing, pointer, label))
-          and not nearby.any(each => is_near(each, center, clearance))
-          and @misses_other_doors(crossing, pointer)
-        if is_free { return center }
-      }
-
-      angle += stride / distance
-    }
-
+// Searches widening arcs around the door, a stride apart.
+fn Space.nearest_spot(self, search: Search) -> Point? {
+  stride = @request.radius / 3.0
+  var distance = @request.radius + 2.0 * stride
+  while distance < search.max_distance {
+    if @spot_on_arc(distance, stride, search.max_turn) is some(center) { return center }
     distance += stride
   }
 
   none
+}
+
+// Walks the arc at this distance from the door, from straight ahead out to both sides.
+fn Space.spot_on_arc(self, distance: F64, stride: F64, max_turn: F64) -> Point? {
+  start = @request.door.middle()
+  ahead = @request.door.outward()
+  var angle = 0.0
+  while angle < max_turn {
+    for turn in [angle, -angle] {
+      center = start + ahead.rotate(geometry.heading(turn)) * distance
+      if @is_free(center) { return center }
+    }
+
+    angle += stride / distance
+  }
+
+  none
+}
+
+fn Space.is_free(self, center: Point) -> Bool {
+  Request { crossing, door, radius } = @request
+  label = Label { crossing, door, center, radius }
+  @centers.contains(center)
+    and @neighbors.all(other => label.stands_apart(other))
+    and not @obstacles.any(each => is_near(each, center, clearance_for(radius)))
+    and label.misses_other_doors(@crossings)
 }
 
 // Beyond a corner, this may also be true of a point that's a little further away.
@@ -167,26 +240,28 @@ fn is_near(polygon: [Point], point: Point, distance: F64) -> Bool {
   true
 }
 
-fn Space.misses_other_doors(self, crossing: Int, pointer: Segment) -> Bool {
-  for other, doors in @crossings {
+fn Label.misses_other_doors(self, crossings: [Crossing]) -> Bool {
+  pointer = @pointer()
+  for other, doors in crossings {
     nearest =
       min(pointer.distance_to(doors.exit.middle()), pointer.distance_to(doors.entrance.middle()))
-    if other != crossing and nearest < gap_for(@radius) { return false }
+    if other != @crossing and nearest < gap_for(@radius) { return false }
   }
 
   true
 }
 
-// Returns whether a label with this pointer keeps away from another. Within one crossing, only the
-// disks have to be apart.
-fn Space.stands_apart(self, crossing: Int, pointer: Segment, label: Label) -> Bool {
-  gap = gap_for(max(@radius, label.radius))
-  other = label.pointer()
-  if (other.to - pointer.to).length() <= @radius + label.radius + gap { return false }
-  if label.crossing == crossing { return true }
+// Within one crossing, only the disks have to be apart.
+fn Label.stands_apart(self, other: Label) -> Bool {
+  gap = gap_for(max(@radius, other.radius))
+  if (other.center - @center).length() <= @radius + other.radius + gap { return false }
+  if other.crossing == @crossing { return true }
 
-  pointer.distance_to(other.to) >= label.radius + gap
-    and other.distance_to(pointer.to) >= @radius + gap
-    and min(pointer.distance_to(other.from), other.distance_to(pointer.from)) >= gap
-    and not geometry.overlap([pointer.from, pointer.to], [other.from, other.to])
+  // Two pointers can cross even if all four of their ends are clear.
+  ours = @pointer()
+  theirs = other.pointer()
+  ours.distance_to(other.center) >= other.radius + gap
+    and theirs.distance_to(@center) >= @radius + gap
+    and min(ours.distance_to(theirs.from), theirs.distance_to(ours.from)) >= gap
+    and not ours.crosses(theirs)
 }

@@ -13,35 +13,31 @@ fn keeping(seeds: [u64?]) -> List<Entry> {
   })
 }
 
-fn names_of(children: Int) -> List<Entry> { keeping(List.filled(children, none)) }
-
-fn class_of(children: Int, solid: Solid, seed: u64) -> List<Handout> {
-  make(Recipe { solid, paper: :a4, seed }, names_of(children))
-}
-
-fn seeds_of(children: Int, solid: Solid, seed: u64) -> List<u64> {
-  class_of(children, solid, seed).map(handout => handout.seed)
+fn seeds_for(kept: [u64?], solid: Solid, seed: u64) -> List<u64> {
+  make(Recipe { solid, paper: :a4, seed }, keeping(kept)).map(handout => handout.seed)
 }
 
 test "skips each seed whose route is like an earlier child's" {
-  expect seeds_of(4, :box(3, 3, 3), 1) == [1, 2, 5, 6]
-  expect seeds_of(10, :box(1, 1, 1), 1) == [1, 2, 6, 7, 8, 12, 13, 21, 22, 37]
+  expect seeds_for(List.filled(4, none), :box(3, 3, 3), 1) == [1, 2, 5, 6]
+  expect seeds_for(List.filled(10, none), :box(1, 1, 1), 1) == [1, 2, 6, 7, 8, 12, 13, 21, 22, 37]
 }
 
 test "seed 0 follows the largest" {
-  expect seeds_of(7, :prism(3, 1, 1), u64.max_value()) == [u64.max_value(), 0, 1, 2, 4, 6, 7]
+  expect seeds_for(List.filled(7, none), :prism(3, 1, 1), u64.max_value())
+    == [u64.max_value(), 0, 1, 2, 4, 6, 7]
 }
 
 test "says how many routes it found when the seeds run out" {
-  expect seeds_of(11, :box(1, 1, 1), 1) fails OutOfSeeds { routes: 10, children: 11 }
+  expect seeds_for(List.filled(11, none), :box(1, 1, 1), 1) fails OutOfSeeds {
+    routes: 10,
+    children: 11,
+  }
 }
 
 test "a latecomer changes nobody else's pages" (seed: u64) {
-  expect class_of(4, :box(2, 2, 2), seed)[..3] == class_of(3, :box(2, 2, 2), seed)
-}
-
-fn seeds_for(kept: [u64?], solid: Solid, seed: u64) -> List<u64> {
-  make(Recipe { solid, paper: :a4, seed }, keeping(kept)).map(handout => handout.seed)
+  first = Recipe { solid: :box(2, 2, 2), paper: :a4, seed }
+  entries = keeping([none, none, none, none])
+  expect make(first, entries)[..3] == make(first, entries[..3])
 }
 
 test "a kept seed doesn't use up a turn" {
@@ -73,7 +69,7 @@ test "the routes that were found include one that's kept after the seeds run out
 
 test "kept seeds leave all 1,000 tries for the others" {
   // Seed 3832 is the first from 2832 whose route is like none of these children's.
-  kept = seeds_of(21, :box(2, 2, 2), 2833)
+  kept = seeds_for(List.filled(21, none), :box(2, 2, 2), 2833)
   list = kept.map(seed => some(seed)) + [none]
   expect seeds_for(list, :box(2, 2, 2), 2833) == kept + [3832]
   expect seeds_for(list, :box(2, 2, 2), 2832) fails OutOfSeeds { routes: 21, children: 22 }
@@ -81,7 +77,7 @@ test "kept seeds leave all 1,000 tries for the others" {
 
 test "children who keep their seeds keep their mazes, whoever leaves or moves" (seed: u64) {
   first = Recipe { solid: :box(2, 2, 2), paper: :a4, seed }
-  before = make(first, names_of(3))
+  before = make(first, keeping([none, none, none]))
   after = make(first, keeping([none, before[2].seed, before[0].seed]))
   for (was, now) in [(before[2], after[1]), (before[0], after[2])] {
     expect unnamed(now.kit.sheet) == unnamed(was.kit.sheet)
@@ -122,7 +118,8 @@ test "each child's pages are a single run's, with their number and name" (
 
 test "no two children's built solids can be turned to show the same route" {
   solid = each(Solid.box(2, 2, 2), :box(1, 1, 2), :prism(4, 2, 2), :prism(5, 1, 1))
-  built = class_of(16, solid, 500).map(own => turning.build(own.kit.sheet, own.kit.key))
+  handouts = make(Recipe { solid, paper: :a4, seed: 500 }, keeping(List.filled(16, none)))
+  built = handouts.map(own => turning.build(own.kit.sheet, own.kit.key))
   for at, one in built {
     expect not built[..at].any(other => turning.are_alike(one, other))
   }

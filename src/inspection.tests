@@ -252,12 +252,27 @@ fn letter_at(door: Flat, pointers: [Line], disks: [Disk]) -> Text {
   disk.letter
 }
 
-// Where there's room, every disk has this radius and is off the net.
-pub fn check_letters_off_net(key: Str, radius: F64) {
+// README.md says that a letter with room is on a disk 5.6 mm wide.
+pub const full_radius = 2.8
+
+pub fn check_full_size_letters(key: Str) {
+  disks = printout.disks(key)
+  expect not disks.is_empty() and disks.all(disk => disk.radius == full_radius)
+}
+
+pub fn check_letters_off_net(key: Str) {
   faces = polygons(key, "faces")
   for disk in printout.disks(key) {
-    expect disk.radius == radius and faces.all(face => depth_in(face, disk.center) < -radius)
+    expect faces.all(face => depth_in(face, disk.center) < -disk.radius)
   }
+}
+
+// The program has no smallest size, so this isn't a rule. It's there to catch a change that makes
+// the search for room worse. In the keys that the tests make, a letter shrinks at most three times
+// on a box or a prism of up to 12 sides, and at most seven times in the narrower gaps of the rest.
+fn smallest_expected_radius(key: Str) -> F64 {
+  has_few_sides = polygons(key, "faces").size <= 12 + 2
+  if has_few_sides { 1.4 } else { 0.5 }
 }
 
 pub fn check_letters(key: Str) {
@@ -266,10 +281,10 @@ pub fn check_letters(key: Str) {
   snake = snake_strokes(key)
   body =
     snake.flat_map(stroke => List.filled_by(stroke.size - 1, at => (stroke[at], stroke[at + 1])))
-  min_radius = if polygons(key, "faces").size <= 14 { 1.4 } else { 0.5 }
+  min_radius = smallest_expected_radius(key)
   for at, disk in disks {
     Disk { center, radius, .. } = disk
-    expect min_radius <= radius <= 2.8
+    expect min_radius <= radius <= full_radius
     expect is_clear_of_margins(center, radius, paper)
     expect body.all(line => printout.distance_to(line, center) > radius)
     expect disks[..at].all(other => (other.center - center).length() > other.radius + radius)
@@ -313,9 +328,9 @@ pub fn check_shrunk_letters(key: Str) {
   paper = printout.paper_size(key)
 
   // A full disk's radius, with enough to spare that any careful search would find the place.
-  room = 2.8 + 1.5
+  room = full_radius + 1.5
   for at, (door, _) in pointers {
-    if disks[at].radius == 2.8 { continue }
+    if disks[at].radius == full_radius { continue }
 
     other_disks = disks[..at] + disks[at + 1..]
     other_pointers = pointers[..at] + pointers[at + 1..]

@@ -1,6 +1,5 @@
 import random
 import ./inspection
-import ./printout
 import ./tour
 
 // This page has a border narrower than a disk. The seed has to be one whose route leaves the net at
@@ -15,5 +14,5 @@ test "letters with no room in the border move and stay full size, and still matc
   drawn = draw(carved, page, "cramped").page
   inspection.check_letters(drawn)
   inspection.check_pointers(drawn)
-  expect printout.disks(drawn).all(disk => disk.radius == 2.8)
+  inspection.check_full_size_letters(drawn)
 }

@@ -2,13 +2,22 @@
 import codec
 import sha256
 import vectors { vec2 }
-import ./inspection
+import ./inspection { full_radius }
 import ./printout { Flat }
 import ./samples { Crowded, LargeSample, Sample, SmallLength }
 
 fn kit_for(sample: Sample, paper: Paper, seed: u64) -> Kit {
   make(Recipe { solid: sample.solid(), paper, seed })
 }
+
+// Returns a recipe's pages, once they've passed every check.
+fn inspected(recipe: Recipe) -> Kit {
+  pages = make(recipe)
+  inspection.check_all(pages.sheet, pages.key)
+  pages
+}
+
+// --- Printing, cutting and folding ---
 
 // These come from the papers' standards, and not from the program's table.
 fn size_of(paper: Paper) -> Flat {
@@ -57,128 +66,6 @@ test "tabs can be glued, and passages can be seen" (sample: Sample, paper: Paper
   inspection.check_widths(page)
 }
 
-test "a wall on an edge meets a wall, so a passage meets a passage" (
-  sample: Sample,
-  paper: Paper,
-  seed: u64,
-) {
-  inspection.check_walls_at_edges(kit_for(sample, paper, seed).sheet)
-}
-
-test "the folded walls have no ring and no island" (sample: Sample, paper: Paper, seed: u64) {
-  inspection.check_one_route(kit_for(sample, paper, seed).sheet)
-}
-
-test "the key's snake solves the sheet, and goes over every face" (
-  sample: Sample,
-  paper: Paper,
-  seed: u64,
-) {
-  pages = kit_for(sample, paper, seed)
-  inspection.check_snake(pages.sheet, pages.key)
-}
-
-test "both ends of each break in the snake have the same letter" (
-  sample: Sample,
-  paper: Paper,
-  seed: u64,
-) {
-  inspection.check_letters(kit_for(sample, paper, seed).key)
-}
-
-test "a small box has its letters at full size, and off the net" (
-  width: SmallLength,
-  depth: SmallLength,
-  height: SmallLength,
-  paper: Paper,
-  seed: u64,
-) {
-  inspection.check_letters_off_net(kit_for(:box(width, depth, height), paper, seed).key, 2.8)
-}
-
-fn has_full_size_letters(key: Str) -> Bool {
-  disks = printout.disks(key)
-  not disks.is_empty() and disks.all(disk => disk.radius == 2.8)
-}
-
-type UpToSixSides = Int where 3 <= it <= 6
-
-test "a small prism of up to six sides has its letters at full size" (
-  sides: UpToSixSides,
-  width: SmallLength,
-  height: SmallLength,
-  paper: Paper,
-  seed: u64,
-) {
-  expect has_full_size_letters(kit_for(:prism(sides, width, height), paper, seed).key)
-}
-
-test "an ordinary prism has its letters at full size on every paper" {
-  prism = each(Sample.prism(6, 4, 5), :prism(8, 3, 4), :prism(10, 2, 6), :prism(12, 2, 5))
-  expect has_full_size_letters(kit_for(prism, each(Paper.all), u64(each(0..10))).key)
-}
-
-test "a pointer only leads to its own letter" (sample: Sample, paper: Paper, seed: u64) {
-  inspection.check_pointers(kit_for(sample, paper, seed).key)
-}
-
-fn inspect(recipe: Recipe) {
-  pages = make(recipe)
-  inspection.check_all(pages.sheet, pages.key)
-}
-
-test "every rule holds on prisms of 13 to 54 sides" {
-  set_time_limit(120s)
-  sides = each(13..=54)
-  inspect(Recipe {
-    solid: :prism(sides, 2, each(sides / 6, 20)),
-    paper: Paper.all[sides % 7],
-    seed: u64(sides),
-  })
-}
-
-test "every rule holds on a larger solid, unless it's refused" (
-  sample: LargeSample,
-  paper: Paper,
-  seed: u64,
-) {
-  set_time_limit(120s)
-  pages = make(Recipe { solid: sample.solid(), paper, seed }) catch _ { return }
-  inspection.check_all(pages.sheet, pages.key)
-}
-
-test "every rule holds on the largest, longest and flattest solids" {
-  set_time_limit(10m)
-  (solid, paper) = each(
-    (Solid.box(131, 131, 131), Paper.a0),
-    (Solid.box(30, 30, 30), Paper.a4),
-    (Solid.box(1, 1, 445), Paper.a0),
-    (Solid.box(445, 1, 1), Paper.a0),
-    (Solid.box(50, 1, 50), Paper.tabloid),
-    (Solid.prism(3, 130, 334), Paper.a0),
-    (Solid.prism(5, 15, 30), Paper.letter),
-    (Solid.prism(6, 30, 1), Paper.a2),
-    (Solid.prism(7, 20, 9), Paper.a3),
-    (Solid.prism(30, 3, 300), Paper.a0),
-    (Solid.prism(50, 3, 150), Paper.a0),
-    (Solid.prism(54, 4, 6), Paper.a1),
-  )
-  inspect(Recipe { solid, paper, seed: 1 })
-}
-
-test "another seed gives another maze" {
-  expect printout.walls(kit_for(:box(4, 4, 4), :a4, 1).sheet)
-    != printout.walls(kit_for(:box(4, 4, 4), :a4, 2).sheet)
-}
-
-test "every rule holds on a key so crowded that its letters shrink" {
-  set_time_limit(120s)
-  pages = make(Recipe { solid: :prism(48, 2, 22), paper: :a4, seed: 4 })
-  inspection.check_all(pages.sheet, pages.key)
-  radii = printout.disks(pages.key).map(disk => disk.radius)
-  expect radii.min() == 1.79 and radii.count(radius => radius < 2.8) == 12
-}
-
 test "a wall shows beside the red line when the cells are 2 mm wide" {
   layers = printout.layers(make(Recipe { solid: :box(30, 30, 30), paper: :a4, seed: 4 }).sheet)
   red = layers.first_where(layer => layer.pen == :red) else panic("there's no red line")
@@ -201,9 +88,46 @@ test "a hinge that's walled from end to end is still dotted" {
   expect top?.pen == :dotted
 }
 
+// --- The maze ---
+
+test "a wall on an edge meets a wall, so a passage meets a passage" (
+  sample: Sample,
+  paper: Paper,
+  seed: u64,
+) {
+  inspection.check_walls_at_edges(kit_for(sample, paper, seed).sheet)
+}
+
+test "the folded walls have no ring and no island" (sample: Sample, paper: Paper, seed: u64) {
+  inspection.check_one_route(kit_for(sample, paper, seed).sheet)
+}
+
+test "the key's snake solves the sheet, and goes over every face" (
+  sample: Sample,
+  paper: Paper,
+  seed: u64,
+) {
+  pages = kit_for(sample, paper, seed)
+  inspection.check_snake(pages.sheet, pages.key)
+}
+
 test "a route that could reach every face by folds alone still crosses a seam" {
   key = make(Recipe { solid: :prism(3, 4, 4), paper: :a4, seed: 32056 }).key
   expect printout.strokes(key, "snake").size > 1
+}
+
+// --- The key's letters ---
+
+test "both ends of each break in the snake have the same letter" (
+  sample: Sample,
+  paper: Paper,
+  seed: u64,
+) {
+  inspection.check_letters(kit_for(sample, paper, seed).key)
+}
+
+test "a pointer only leads to its own letter" (sample: Sample, paper: Paper, seed: u64) {
+  inspection.check_pointers(kit_for(sample, paper, seed).key)
 }
 
 test "a pointer doesn't run into the wrong letter" {
@@ -216,10 +140,39 @@ test "a pointer doesn't run into the wrong letter" {
   }
 }
 
+test "a small box has its letters at full size, and off the net" (
+  width: SmallLength,
+  depth: SmallLength,
+  height: SmallLength,
+  paper: Paper,
+  seed: u64,
+) {
+  key = kit_for(:box(width, depth, height), paper, seed).key
+  inspection.check_full_size_letters(key)
+  inspection.check_letters_off_net(key)
+}
+
+type UpToSixSides = Int where 3 <= it <= 6
+
+test "a small prism of up to six sides has its letters at full size" (
+  sides: UpToSixSides,
+  width: SmallLength,
+  height: SmallLength,
+  paper: Paper,
+  seed: u64,
+) {
+  inspection.check_full_size_letters(kit_for(:prism(sides, width, height), paper, seed).key)
+}
+
+test "an ordinary prism has its letters at full size on every paper" {
+  prism = each(Sample.prism(6, 4, 5), :prism(8, 3, 4), :prism(10, 2, 6), :prism(12, 2, 5))
+  inspection.check_full_size_letters(kit_for(prism, each(Paper.all), u64(each(0..10))).key)
+}
+
 test "a letter with open paper beside it is full size, though others lack room" {
   key = make(Recipe { solid: :prism(12, 8, 8), paper: :a4, seed: 421 }).key
   expect printout.disks(key).filter(disk => disk.letter == "I").map(disk => disk.radius)
-    == [2.8, 2.8]
+    == [full_radius, full_radius]
 }
 
 test "on a crowded key, only the letters that lack room shrink" (prism: Crowded, seed: u64) {
@@ -228,6 +181,67 @@ test "on a crowded key, only the letters that lack room shrink" (prism: Crowded,
   inspection.check_letters(key)
   inspection.check_pointers(key)
   inspection.check_shrunk_letters(key)
+}
+
+test "every rule holds on a key so crowded that its letters shrink" {
+  set_time_limit(120s)
+  pages = inspected(Recipe { solid: :prism(48, 2, 22), paper: :a4, seed: 4 })
+  radii = printout.disks(pages.key).map(disk => disk.radius)
+  expect radii.min() == 1.79 and radii.count(radius => radius < full_radius) == 12
+}
+
+test "every rule holds on README.md's example of small letters" {
+  set_time_limit(120s)
+  pages = inspected(Recipe { solid: :prism(48, 2, 20), paper: :letter, seed: 554467 })
+  expect pages.has_small_letters
+  expect printout.disks(pages.key).map(disk => disk.radius).min() == 0.92
+}
+
+// --- Large and extreme solids ---
+
+test "every rule holds on prisms of 13 to 54 sides" {
+  set_time_limit(120s)
+  sides = each(13..=54)
+  _ = inspected(Recipe {
+    solid: :prism(sides, 2, each(sides / 6, 20)),
+    paper: Paper.all[sides % 7],
+    seed: u64(sides),
+  })
+}
+
+test "every rule holds on a larger solid, unless it's refused" (
+  sample: LargeSample,
+  paper: Paper,
+  seed: u64,
+) {
+  set_time_limit(120s)
+  _ = inspected(Recipe { solid: sample.solid(), paper, seed }) catch layout.Misfit(_) { return }
+}
+
+test "every rule holds on the largest, longest and flattest solids" {
+  set_time_limit(10m)
+  (solid, paper) = each(
+    (Solid.box(131, 131, 131), Paper.a0),
+    (Solid.box(30, 30, 30), Paper.a4),
+    (Solid.box(1, 1, 445), Paper.a0),
+    (Solid.box(445, 1, 1), Paper.a0),
+    (Solid.box(50, 1, 50), Paper.tabloid),
+    (Solid.prism(3, 130, 334), Paper.a0),
+    (Solid.prism(5, 15, 30), Paper.letter),
+    (Solid.prism(6, 30, 1), Paper.a2),
+    (Solid.prism(7, 20, 9), Paper.a3),
+    (Solid.prism(30, 3, 300), Paper.a0),
+    (Solid.prism(50, 3, 150), Paper.a0),
+    (Solid.prism(54, 4, 6), Paper.a1),
+  )
+  _ = inspected(Recipe { solid, paper, seed: 1 })
+}
+
+// --- Seeds ---
+
+test "another seed gives another maze" {
+  expect printout.walls(kit_for(:box(4, 4, 4), :a4, 1).sheet)
+    != printout.walls(kit_for(:box(4, 4, 4), :a4, 2).sheet)
 }
 
 fn fingerprint(page: Str) -> Text { codec.hex(sha256.sha256(page)[..8]) }
@@ -252,17 +266,8 @@ test "a crowded recipe gives the sheet and route that it always has, and no smal
     (Solid.prism(30, 3, 12), u64(2), "7c715bfc09ca3e3e", "e76fd1f56d9f2e9e", 2.24),
     (Solid.prism(45, 2, 18), u64(201922), "e9e4f9c01147310a", "3ac27aa0bb587d4d", 1.15),
   )
-  pages = make(Recipe { solid, paper: :a4, seed })
+  pages = inspected(Recipe { solid, paper: :a4, seed })
   expect fingerprint(pages.sheet) == sheet
   expect fingerprint(pages.key.cut_text("<g id='pointers'>").0) == route
   expect printout.disks(pages.key).all(disk => disk.radius >= radius)
-  inspection.check_all(pages.sheet, pages.key)
-}
-
-test "every rule holds on README.md's example of small letters" {
-  set_time_limit(120s)
-  pages = make(Recipe { solid: :prism(48, 2, 20), paper: :letter, seed: 554467 })
-  inspection.check_all(pages.sheet, pages.key)
-  expect pages.has_small_letters
-  expect printout.disks(pages.key).map(disk => disk.radius).min() == 0.92
 }

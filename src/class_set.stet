@@ -8,6 +8,8 @@ import ./solid { Edge, Solid }
 
 const max_seeds = 1000
 
+// `doors` are where the route crosses the solid's edges. They're only kept for the claims, which
+// use them to say that no two routes are alike.
 pub data Handout { child: Child, seed: u64, doors: List<Door>, kit: Kit }
 
 pub data OutOfSeeds { routes: Int, children: Int }
@@ -30,14 +32,14 @@ pub fn make(first: Recipe, entries: [Entry]) -> List<Handout> {
   hand_out(first, layout.arrange(first.solid, first.paper), entries)
 }
 
-fn hand_out(first: Recipe, page: Layout, entries: [Entry]) -> List<Handout> {
-  proved require page.net.solid == first.solid and page.paper == first.paper
+fn hand_out(first: Recipe, layout: Layout, entries: [Entry]) -> List<Handout> {
+  proved require layout.net.solid == first.solid and layout.paper == first.paper
   claim if succeeds {
     result.size == entries.size and follows_list(result, entries)
   }
 
   claim if succeeds {
-    every own in result { shows_its_seed(own, first, page) }
+    every own in result { shows_its_seed(own, first, layout) }
   }
 
   claim if succeeds { keeps_seeds(result, entries) }
@@ -47,11 +49,11 @@ fn hand_out(first: Recipe, page: Layout, entries: [Entry]) -> List<Handout> {
 
   // Kept seeds go first, so that nobody is dealt a route that a later child already has.
   for at, entry in entries {
-    invariant is_sound(draft, first, page, entries)
+    invariant is_sound(draft, first, layout, entries)
     invariant every done in 0..at { entries[done].seed is none or draft.places[done] is not none }
 
     seed = entry.seed else continue
-    if draft.offer(first, page, entries, at, seed) is some(owner) {
+    if draft.offer(first, layout, entries, at, seed) is some(owner) {
       fail AlikeSeeds { line: entry.line, earlier_line: entries[owner].line }
     }
   }
@@ -59,14 +61,14 @@ fn hand_out(first: Recipe, page: Layout, entries: [Entry]) -> List<Handout> {
   // Seeds are tried in order from the recipe's, so a name that's added at the end changes no maze.
   var tried = 0
   for at in 0..entries.size {
-    invariant is_sound(draft, first, page, entries) and has_every_kept_seed(draft, entries)
+    invariant is_sound(draft, first, layout, entries) and has_every_kept_seed(draft, entries)
 
     while draft.places[at] is none {
       if tried == max_seeds {
         fail OutOfSeeds { routes: draft.owners.size, children: entries.size }
       }
 
-      _ = draft.offer(first, page, entries, at, first.seed +% u64(tried))
+      _ = draft.offer(first, layout, entries, at, first.seed +% u64(tried))
       tried += 1
     }
   }
@@ -89,26 +91,26 @@ fn hand_out(first: Recipe, page: Layout, entries: [Entry]) -> List<Handout> {
 fn Draft.offer(
   edit self,
   first: Recipe,
-  page: Layout,
+  layout: Layout,
   entries: [Entry],
   at: Int,
   seed: u64,
 ) -> Int? {
-  proved require page.net.solid == first.solid and is_sound(self, first, page, entries)
+  proved require layout.net.solid == first.solid and is_sound(self, first, layout, entries)
   proved require 0 <= at < entries.size and (entries[at].seed is none or entries[at].seed == seed)
-  claim is_sound(self, first, page, entries)
+  claim is_sound(self, first, layout, entries)
   claim if result is none { @places[at] is not none }
   claim every other in 0..entries.size {
     (old @places)[other] is none or @places[other] is not none
   }
 
-  carved = kit.maze_for(page.net, seed)
+  carved = kit.maze_for(layout.net, seed)
   doors = itinerary.doors_of(carved)
   route = itinerary.describe(first.solid, doors)
   if @owners.get(route) is some(owner) { return owner }
 
   child = Child { number: at + 1, name: entries[at].name }
-  pages = kit.draw(Recipe { ..first, seed }, page, carved, child)
+  pages = kit.draw(Recipe { ..first, seed }, layout, carved, child)
   @owners[route] = at
   @places[at] = Handout { child, seed, doors, kit: pages }
   none
@@ -128,14 +130,14 @@ spec fn keeps_seeds(handouts: [Handout], entries: [Entry]) -> Bool {
 }
 
 // The pages and the doors are those of the maze that a single run with this seed carves.
-spec fn shows_its_seed(own: Handout, first: Recipe, page: Layout) -> Bool {
-  if not (kit.maze_for(page.net, own.seed) returns _) { return false }
-  carved = kit.maze_for(page.net, own.seed)
+spec fn shows_its_seed(own: Handout, first: Recipe, layout: Layout) -> Bool {
+  if not (kit.maze_for(layout.net, own.seed) returns _) { return false }
+  carved = kit.maze_for(layout.net, own.seed)
   recipe = Recipe { ..first, seed: own.seed }
   itinerary.doors_of(carved) returns _
     and own.doors == itinerary.doors_of(carved)
-    and kit.draw(recipe, page, carved, own.child) returns _
-    and identical(own.kit, kit.draw(recipe, page, carved, own.child))
+    and kit.draw(recipe, layout, carved, own.child) returns _
+    and identical(own.kit, kit.draw(recipe, layout, carved, own.child))
 }
 
 // No child can turn their solid so that its route is another's.
@@ -148,13 +150,13 @@ spec fn are_unalike(solid: Solid, handouts: [Handout]) -> Bool {
 }
 
 // Each place that's been filled has the right child, their maze, and a route of their own.
-spec fn is_sound(draft: Draft, first: Recipe, page: Layout, entries: [Entry]) -> Bool {
+spec fn is_sound(draft: Draft, first: Recipe, layout: Layout, entries: [Entry]) -> Bool {
   draft.places.size == entries.size and every at, place in draft.places {
     if place is some(own) {
       own.child.number == at + 1
         and own.child.name == entries[at].name
         and (entries[at].seed is none or entries[at].seed == own.seed)
-        and shows_its_seed(own, first, page)
+        and shows_its_seed(own, first, layout)
         and owns_route(draft.owners, first.solid, at, own)
     }
   }

@@ -19,7 +19,7 @@ const letter_colors = ["#1864ab", "#c2255c", "#d9480f", "#6741d9", "#0b7285", "#
 
 pub data Key { page: Text, has_small_letters: Bool }
 
-pub fn draw(maze: Maze, layout: Layout, name: Str, child: Child? = none) -> Key {
+pub fn draw(maze: Maze, layout: Layout, title: Str, child: Child? = none) -> Key {
   proved require maze.solid == layout.net.solid
 
   net = layout.net
@@ -43,7 +43,7 @@ pub fn draw(maze: Maze, layout: Layout, name: Str, child: Child? = none) -> Key 
     {lettering(labels)}
     """
   Key {
-    page: svg.page(layout.paper, "Key: {name}", child?.label(), instructions, drawing),
+    page: svg.page(layout.paper, "Key: {title}", child?.label(), instructions, drawing),
     has_small_letters: labels.any(label => label.is_small()),
   }
 }

@@ -7,11 +7,11 @@ import ./tour
 test "letters with no room in the border move and stay full size, and still match in order" {
   set_time_limit(120s)
   border = each(2.5, 1.5)
-  page = layout.cramped(:box(6, 6, 6), border)
+  cramped = layout.cramped(:box(6, 6, 6), border)
   var rng = random.new(1)
-  faces = tour.plan(page.net, edit rng)
-  carved = maze.carve(page.net.solid, faces, edit rng)
-  drawn = draw(carved, page, "cramped").page
+  faces = tour.plan(cramped.net, edit rng)
+  carved = maze.carve(cramped.net.solid, faces, edit rng)
+  drawn = draw(carved, cramped, "cramped").page
   inspection.check_letters(drawn)
   inspection.check_pointers(drawn)
   inspection.check_full_size_letters(drawn)

@@ -16,18 +16,18 @@ pub data Recipe { solid: Solid, paper: Paper, seed: u64 }
 pub data Kit { sheet: Text, key: Text, cell_size: F64, route_cells: Int, has_small_letters: Bool }
 
 pub fn make(recipe: Recipe) -> Kit {
-  page = layout.arrange(recipe.solid, recipe.paper)
-  draw(recipe, page, maze_for(page.net, recipe.seed), none)
+  arranged = layout.arrange(recipe.solid, recipe.paper)
+  draw(recipe, arranged, maze_for(arranged.net, recipe.seed), none)
 }
 
-pub fn draw(recipe: Recipe, page: Layout, carved: Maze, child: Child?) -> Kit {
-  proved require carved.solid == page.net.solid
+pub fn draw(recipe: Recipe, layout: Layout, carved: Maze, child: Child?) -> Kit {
+  proved require carved.solid == layout.net.solid
 
-  answer = key.draw(carved, page, recipe.title(), child)
+  answer = key.draw(carved, layout, recipe.title(), child)
   Kit {
-    sheet: sheet.draw(carved, page, recipe.title(), child),
+    sheet: sheet.draw(carved, layout, recipe.title(), child),
     key: answer.page,
-    cell_size: page.net.cell_size(),
+    cell_size: layout.net.cell_size(),
     route_cells: carved.route.size,
     has_small_letters: answer.has_small_letters,
   }

@@ -18,7 +18,7 @@ fn pages_in(path: Str) -> List<Text> {
 }
 
 // Returns what each page's heading says after "Snake maze" or "Key".
-pub fn owners_in(path: Str) -> List<Text> {
+pub fn titles_in(path: Str) -> List<Text> {
   pages_in(path)
     .map(page => naming.heading(page).trim_prefix("Snake maze: ").trim_prefix("Key: ") + "")
 }
@@ -129,9 +129,9 @@ test "every child has one sheet and its key, in the list's order" with scenarios
     keys = pages_in("print/prism-6-4-5-letter-seed12-year.3-keys.html")
     expect sheets.size == 5 and keys.size == 5
     for at, name in ["Sam", "Zoë O'Neil", "Sam", "Kit & <Bo>", longest] {
-      owner = "prism 6 4 5, letter, seed {12 + at} – {at + 1}. {name}"
-      expect naming.heading(sheets[at]) == "Snake maze: {owner}"
-      expect naming.heading(keys[at]) == "Key: {owner}"
+      title = "prism 6 4 5, letter, seed {12 + at} – {at + 1}. {name}"
+      expect naming.heading(sheets[at]) == "Snake maze: {title}"
+      expect naming.heading(keys[at]) == "Key: {title}"
       inspection.check_all(sheets[at], keys[at])
     }
   })

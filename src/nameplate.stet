@@ -20,8 +20,11 @@ const violet = "#b49ae6"
 const fill = 0.9
 
 // Returns nothing to draw if the maze is nobody's.
-pub fn draw(maze: Maze, net: Net, owner: Child?) -> Html {
-  child = owner else return ""
+pub fn draw(maze: Maze, net: Net, child: Child?) -> Html {
+  if child is some(named) { writing_for(maze, net, named) } else { "" }
+}
+
+fn writing_for(maze: Maze, net: Net, child: Child) -> Html {
   panel = panel_on(face_for(maze), maze, net)
   turn = svg.number(panel.along.y.atan2(panel.along.x).to_degrees())
   """

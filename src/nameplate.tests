@@ -20,8 +20,8 @@ type Number = Int where 1 <= it <= 40
 fn child_for(number: Number) -> Child { Child { number, name: names[number % names.size] } }
 
 fn kit_for(recipe: Recipe, child: Child) -> Kit {
-  page = layout.arrange(recipe.solid, recipe.paper)
-  kit.draw(recipe, page, kit.maze_for(page.net, recipe.seed), child)
+  arranged = layout.arrange(recipe.solid, recipe.paper)
+  kit.draw(recipe, arranged, kit.maze_for(arranged.net, recipe.seed), child)
 }
 
 test "both headings have the seed, the number and the name, inside the margins" (

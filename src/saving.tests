@@ -1,7 +1,7 @@
 // These tests run the real main on a simulated machine, and look at what it leaves on the disk.
 import file_details
 import server/scenarios { CommandResult, read_file, run_command, start_command, write_file }
-import ./main { make_owls, owls_command, owls_keys, owls_sheets, owners_in, saved, with_tool }
+import ./main { make_owls, owls_command, owls_keys, owls_sheets, titles_in, saved, with_tool }
 
 // --- Runs that are cut short, or overlap ---
 
@@ -21,7 +21,7 @@ test "a class's files are saved even if nobody reads the output" with scenarios 
     command = start_command(owls_command)
     command.close_output()
     expect command.wait_for_exit(10s) == 141
-    expect owners_in(owls_sheets) == owners_in(owls_keys)
+    expect titles_in(owls_sheets) == titles_in(owls_keys)
   })
 }
 
@@ -41,10 +41,10 @@ test "whatever stops a run with a changed list, every sheet has its key" with sc
     write_file("owls.txt", "Ben")
     result = simulate(() => run_command(owls_command))
     if result.exit_code == 0 {
-      expect owners_in(owls_sheets) == ["box 1 1 1, a4, seed 1 – 1. Ben"]
+      expect titles_in(owls_sheets) == ["box 1 1 1, a4, seed 1 – 1. Ben"]
     }
 
-    if read_file(owls_sheets) is not none { expect owners_in(owls_sheets) == owners_in(owls_keys) }
+    if read_file(owls_sheets) is not none { expect titles_in(owls_sheets) == titles_in(owls_keys) }
   })
 }
 
@@ -104,7 +104,7 @@ test "whichever disk call fails, a class says `removed` just if its old sheets a
       expect result.exit_code == 1 and result.stderr.contains(owls_sheets)
     }
 
-    if read_file(owls_sheets) is not none { expect owners_in(owls_sheets) == owners_in(owls_keys) }
+    if read_file(owls_sheets) is not none { expect titles_in(owls_sheets) == titles_in(owls_keys) }
   })
 }
 
@@ -167,7 +167,7 @@ test "a class's read-only sheets are replaced, and stay read-only" with scenario
     make_owls("Ada")
     set_mode("./{owls_sheets}", 0o400)
     make_owls("Ben")
-    expect owners_in(owls_sheets) == ["box 1 1 1, a4, seed 1 – 1. Ben"]
+    expect titles_in(owls_sheets) == ["box 1 1 1, a4, seed 1 – 1. Ben"]
     expect permissions("./{owls_sheets}").0 == 0o400
   })
 }
@@ -181,6 +181,6 @@ test "a class's sheets take the place of a link or an empty folder" with scenari
     })
 
     make_owls("Ada")
-    expect owners_in(owls_sheets) == owners_in(owls_keys) and saved("notes") == "hi"
+    expect titles_in(owls_sheets) == titles_in(owls_keys) and saved("notes") == "hi"
   })
 }

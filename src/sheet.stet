@@ -13,7 +13,7 @@ const instructions = [
   "Then lead the snake to the apple. The way goes over every face!",
 ]
 
-pub fn draw(maze: Maze, layout: Layout, name: Str, child: Child? = none) -> Text {
+pub fn draw(maze: Maze, layout: Layout, title: Str, child: Child? = none) -> Text {
   proved require maze.solid == layout.net.solid
 
   net = layout.net
@@ -34,7 +34,7 @@ pub fn draw(maze: Maze, layout: Layout, name: Str, child: Child? = none) -> Text
     {artwork.coiled_snake(maze, net)}
     {artwork.apple(maze, net)}
     """
-  svg.page(layout.paper, "Snake maze: {name}", child?.label(), instructions, drawing)
+  svg.page(layout.paper, "Snake maze: {title}", child?.label(), instructions, drawing)
 }
 
 data Guides { cuts: List<Segment> = [], folds: List<Segment> = [] }

@@ -39,22 +39,33 @@ pub fn bold_line(text: Str, start: Point, size: F64) -> Html {
 
 const title_height = 7.0
 
-// The owner's name comes last, so that one that runs from right to left can't reorder the rest.
-fn title_line(paper: Paper, title: Str, owner: Text?) -> Html {
+// A title alone is short enough for any paper, so it has a fixed size and the font's own spacing.
+// A child's name can be long and in any alphabet, so a title with one is fitted to the page.
+fn title_line(paper: Paper, title: Str, child_label: Text?) -> Html {
+  // The name comes last, so that one that runs from right to left can't reorder the rest.
+  match child_label {
+    none => plain_title(title)
+    some(label) => fitted_title(paper, "{title} – {label}")
+  }
+}
+
+fn plain_title(text: Str) -> Html {
   margin = layout.margin
-  label = owner
-    else return "<text x='{number(margin)}' y='{number(margin + 4.5)}' font-size='5' font-weight='bold'>{title}</text>\n"
+  "<text x='{number(margin)}' y='{number(margin + 4.5)}' font-size='5' font-weight='bold'>{text}</text>\n"
+}
+
+fn fitted_title(paper: Paper, text: Str) -> Html {
+  margin = layout.margin
 
   // The last letter's ink may reach a little beyond the line.
   room = vec2(paper.width - 2.0 * margin - 1.0, title_height)
-  text = "{title} – {label}"
   bold_line(text, vec2(margin, margin + title_height / 2.0), typeset.size_to_fit(text, room))
 }
 
 // Returns a whole file, which prints at its true size.
-pub fn page(paper: Paper, title: Str, owner: Text?, captions: [Str], drawing: Html) -> Text {
+pub fn page(paper: Paper, title: Str, child_label: Text?, captions: [Str], drawing: Html) -> Text {
   left = number(layout.margin)
-  var heading: List<Html> = [title_line(paper, title, owner)]
+  var heading: List<Html> = [title_line(paper, title, child_label)]
   for row, caption in captions {
     baseline = number(layout.margin + 9.5 + 4.2 * F64(row))
     heading.push("<text x='{left}' y='{baseline}' font-size='3.2'>{caption}</text>\n")

@@ -38,16 +38,28 @@ pub type Layout { pub readonly paper: Paper, pub readonly net: Net, pub readonly
   claim tabs.glue_each_seam_once(@tabs, @net)
   claim every tab in @tabs { tabs.is_attached(tab, @net) }
 
-pub table Misfit | message: LogLine {
-  tiny_cells     | "the cells would be under 2 mm wide, so choose fewer cells"
-  thin_tabs      | "the glue tabs would be under 1 mm deep, so choose a simpler solid"
-  too_many_sides | "a prism can have at most 54 sides, or its glue tabs would be too slender"
+pub type Misfit = tiny_cells | thin_tabs | too_many_sides
+
+// Returns why this solid was refused, and what to choose instead.
+pub fn Misfit.advice(self, solid: Solid) -> LogLine {
+  match self {
+    :tiny_cells => {
+      remedy = with_larger_paper("fewer cells", solid)
+      "the cells would be under {min_cell_size} mm wide, so choose {remedy}"
+    }
+    :thin_tabs => {
+      remedy = with_larger_paper("a simpler solid", solid)
+      "the glue tabs would be under {tabs.min_depth} mm deep, so choose {remedy}"
+    }
+    :too_many_sides =>
+      "a prism can have at most {max_sides} sides, or its glue tabs would be too slender"
+  }
 }
 
-// Returns why this solid was refused, and only suggests larger paper if the largest would take it.
-pub fn Misfit.advice(self, solid: Solid) -> LogLine {
-  _ = arrange(solid, :a0) catch Misfit(_) { return @message }
-  "{@message} or larger paper"
+// Adds larger paper as another thing to choose, but only if the largest would take the solid.
+fn with_larger_paper(choice: LogLine, solid: Solid) -> LogLine {
+  _ = arrange(solid, :a0) catch Misfit(_) { return choice }
+  "{choice} or larger paper"
 }
 
 pub fn arrange(solid: Solid, paper: Paper) -> Layout {

@@ -13,11 +13,11 @@ pub data Entry { line: Int, name: Text, seed: u64? }
 
 pub table Flaw | message: LogLine {
   not_utf8     | "the name isn't UTF-8"
-  too_long     | "the name has more than 30 characters"
+  too_long     | "the name has more than {max_name_chars} characters"
   has_control  | "the name has a control character in it"
   no_name      | "there's no name before the seed"
   seed_in_name | "the name looks like a mistyped seed, so to keep one, write it as in `Ben: seed 500`"
-  bad_seed     | "the seed must be in digits, from 0 to 18446744073709551615"
+  bad_seed     | "the seed must be in digits, from 0 to {u64.max_value()}"
 }
 
 // Lines count from 1, and include the blank ones.

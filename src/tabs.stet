@@ -10,7 +10,7 @@ pub data Tab { edge: Edge, outline: List<Point> }
 // A seam has no room for a tab that scissors could cut.
 pub type NoRoom {}
 
-const min_depth = 1.0
+pub const min_depth = 1.0
 
 // The fractions of its full slope that each end of a tab may have, to fit in a narrow gap.
 const tapers = [1.0, 0.8, 0.6, 0.45, 0.3, 0.2, 0.1]

@@ -82,9 +82,7 @@ spec fn are_warned_of(handouts: [Handout]) -> Bool {
 fn warn_class(handouts: [Handout]) {
   claim are_warned_of(handouts)
 
-  for at, each in handouts {
-    invariant are_warned_of(handouts[..at])
-
+  for each in handouts {
     if each.kit.has_small_letters { warn_of_small_letters(each.seed) }
   }
 }
